@@ -1,0 +1,23 @@
+// These tests run the real main on a simulated machine.
+import server/scenarios { CommandResult, run_command }
+
+fn with_design(text: Str, scene: fn()) {
+  scenarios.run(main, autostart: false, files: [("clock.json", text)], scene)
+}
+
+fn refusal(message: Str) -> CommandResult {
+  CommandResult { exit_code: 2, stderr: "escapement: {message}\n" }
+}
+
+test "a bad design is refused with its reason" with scenarios {
+  with_design(`{"tooth": {"tip_mm": 2}}`, () => {
+    expect run_command("clock.json") == refusal("a tooth's tip can't be wider than its root")
+    expect run_command("lost.json") == refusal(`"lost.json": no such file or folder`)
+  })
+}
+
+test "a number out of range is refused with its place" with scenarios {
+  with_design(`{"pendulum": {"length_mm": 1}}`, () => {
+    expect run_command("clock.json") == refusal(`"pendulum.length_mm": must be 50 to 20000`)
+  })
+}
