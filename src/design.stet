@@ -83,6 +83,7 @@ pub table Flaw   | message: LogLine {
   tip_too_wide   | "a tooth's tip can't be wider than its root"
   teeth_overlap  | "the teeth are so wide that they overlap"
   face_too_wide  | "a face must be narrower than the distance from one tooth to the next"
+  out_of_reach   | "the faces are too wide for the catch's arms to reach between the teeth"
   no_such_tooth  | "a worn tooth's number must be from 1 to the number of teeth"
   worn_twice     | "a worn tooth is listed twice"
   worn_away      | "a tooth can't be worn by its whole height"
@@ -100,11 +101,13 @@ pub fn parse(text: Str) -> Design {
 
 pub fn Design.flaw(self) -> Flaw? {
   spacing = @pitch() * @wheel.radius_mm
+  widest = max(@anchor.entry.width_mm, @anchor.exit.width_mm)
   if not (2.0 <= @anchor.span_teeth <= F64(@wheel.teeth) / 3.0) { return :bad_span }
   if @tooth.height_mm > min(@wheel.radius_mm, @arm_mm()) / 3.0 { return :teeth_too_tall }
   if @tooth.tip_mm > @tooth.root_mm { return :tip_too_wide }
   if @tooth.root_mm > @pitch() * @rim_mm() { return :teeth_overlap }
-  if max(@anchor.entry.width_mm, @anchor.exit.width_mm) >= spacing { return :face_too_wide }
+  if widest >= spacing { return :face_too_wide }
+  if @arm_mm() - widest / 2.0 <= @pivot_mm() - @rim_mm() { return :out_of_reach }
   for wear in @wheel.worn {
     if not (1 <= wear.tooth <= @wheel.teeth) { return :no_such_tooth }
     if @wheel.worn.count(other => other.tooth == wear.tooth) > 1 { return :worn_twice }

@@ -24,6 +24,9 @@ test "parts that don't go together are refused" {
   expect parse(`{"tooth": {"tip_mm": 2}}`) fails Flaw.tip_too_wide
   expect parse(`{"tooth": {"root_mm": 3.5}}`) fails Flaw.teeth_overlap
   expect parse(`{"catch": {"exit": {"width_mm": 4.2}}}`) fails Flaw.face_too_wide
+  stubby = Anchor { span_teeth: 2.0, entry: Face { width_mm: 15.0 } }
+  tall = Tooth { height_mm: 6.0 }
+  expect Design { wheel: Wheel { teeth: 8 }, tooth: tall, anchor: stubby }.flaw() == :out_of_reach
 }
 
 test "wear has to be on a tooth, and leave some of it" {

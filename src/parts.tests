@@ -1,0 +1,44 @@
+import ./design { Anchor, Face, Wear, Wheel }
+import ./outline { turn }
+
+fn Parts.pallet(self, side: Side) -> Outline {
+  piece = @pieces.first_where(found => found.side == side and found.kind == :pallet)
+  piece?.outline else panic("each side has a pallet")
+}
+
+test "the wheel has its teeth, and only a worn one is short" {
+  parts = Parts(Design { wheel: Wheel { worn: [Wear { tooth: 7, shorter_mm: 1.0 }] } })
+  expect parts.teeth.size == 30
+  for index, tooth in parts.teeth {
+    tallest = tooth.corners.map(corner => corner.length()).max() else 0.0
+    expect tallest.is_near(if index == 6 { 19.0 } else { 20.0 }, 1e-9)
+  }
+}
+
+test "a face dips among the teeth by its depth" {
+  parts = Parts(Design {})
+  reach = parts.pallet(each(Side.all)).nearness(-parts.pivot).distance
+  expect (20.0 - reach).is_near(20.0 * (1.3).to_radians(), 0.02)
+}
+
+test "a tooth is released just where its tip meets the end of the face" {
+  side = each(Side.all)
+  passing = each(0, 4, 34, -26)
+  design = Design {
+    anchor: Anchor { entry: Face { depth_degrees: 0.0 }, exit: Face { depth_degrees: 0.0 } },
+  }
+
+  parts = Parts(design)
+  front =
+    parts.teeth[passing.floor_mod(30)].corners[2].rotate(turn(release_angle(design, side, passing)))
+  expect parts.pallet(side).corners.any(corner => (corner + parts.pivot - front).length() < 1e-9)
+}
+
+test "recoil thickens a pallet toward the teeth that come to it" {
+  steep = Face { recoil_degrees: 20.0 }
+  parts = Parts(Design { anchor: Anchor { entry: steep, exit: steep } })
+  expect parts.pallet(:entry).corners.all(corner => corner.length() > 19.299)
+  expect parts.pallet(:entry).corners.any(corner => corner.length() > 22.0)
+  expect parts.pallet(:exit).corners.all(corner => corner.length() < 20.701)
+  expect parts.pallet(:exit).corners.any(corner => corner.length() < 18.0)
+}
