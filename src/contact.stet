@@ -18,6 +18,10 @@ pub data Contact {
   gap: F64,     // Negative if the parts have sunk into each other.
   opening: Angles,
   sliding: Angles,
+
+  // False if the edge beside this corner would touch first. Such a corner only passes by, as each
+  // joint of a curved face passes the tip that slides on it, and mustn't stop anything.
+  can_press: Bool,
 }
 
 // Returns every contact whose gap is under `reach`.
@@ -31,7 +35,7 @@ pub fn find(parts: Parts, pose: Angles, reach: F64) -> List<Contact> {
     if wheel.distance < parts.rim + reach {
       point = center - wheel.outward * wheel.distance
       gap = wheel.distance - parts.rim
-      contacts.push(placement.contact(piece.side, none, gap, point, wheel.outward))
+      contacts.push(placement.contact(piece.side, none, gap, point, wheel.outward, true))
     }
 
     for index, tooth in parts.teeth {
@@ -79,22 +83,26 @@ fn add_tooth_contacts(
   reach: F64,
 ) {
   tooth = parts.teeth[index]
-  for corner in tooth.corners {
+  for at, corner in tooth.corners {
     point = placement.to_anchor(corner)
     if not piece.outline.may_be_within(point, reach) { continue }
     near = piece.outline.nearness(point)
     if near.distance < reach {
-      contacts.push(placement.contact(piece.side, index, near.distance, point, near.outward))
+      can_press = tooth.leads(at, placement.turn_to_wheel(-near.outward))
+      contacts.push(
+        placement.contact(piece.side, index, near.distance, point, near.outward, can_press)
+      )
     }
   }
 
-  for corner in piece.outline.corners {
+  for at, corner in piece.outline.corners {
     point = placement.to_wheel(corner)
     if not tooth.may_be_within(point, reach) { continue }
     near = tooth.nearness(point)
     if near.distance < reach {
       away = -near.outward.rotate(placement.wheel_turn)
-      contacts.push(placement.contact(piece.side, index, near.distance, corner, away))
+      can_press = piece.outline.leads(at, away)
+      contacts.push(placement.contact(piece.side, index, near.distance, corner, away, can_press))
     }
   }
 }
@@ -111,8 +119,10 @@ fn Placement.new(parts: Parts, pose: Angles) -> Placement {
 
 fn Placement.to_anchor(self, point: Point) -> Point { @center + point.rotate(@wheel_turn) }
 
-fn Placement.to_wheel(self, point: Point) -> Point {
-  (point - @center).rotate(Point { x: @wheel_turn.x, y: -@wheel_turn.y })
+fn Placement.to_wheel(self, point: Point) -> Point { @turn_to_wheel(point - @center) }
+
+fn Placement.turn_to_wheel(self, direction: Point) -> Point {
+  direction.rotate(Point { x: @wheel_turn.x, y: -@wheel_turn.y })
 }
 
 // `away` is the direction in which the wheel's surface has to move at `point` to open the gap.
@@ -123,6 +133,7 @@ fn Placement.contact(
   gap: F64,
   point: Point,
   away: Point,
+  can_press: Bool,
 ) -> Contact {
   Contact {
     side,
@@ -130,6 +141,7 @@ fn Placement.contact(
     gap,
     opening: @leverage(point, away),
     sliding: @leverage(point, away.perpendicular()),
+    can_press,
   }
 }
 

@@ -3,7 +3,7 @@ import json { Json }
 import math { tau }
 
 // In meters per second squared.
-pub const gravity = 9.80665
+const gravity = 9.80665
 
 pub type ToothCount = Int where 8 <= it <= 120
 pub type Millimeters = F64 where 0.05 <= it <= 200.0, "must be 0.05 to 200"

@@ -7,6 +7,7 @@ fn sloped(degrees: F64, gap: F64) -> Contact {
     gap,
     opening: Angles { wheel: -cos, anchor: sin },
     sliding: Angles { wheel: sin, anchor: cos },
+    can_press: true,
   }
 }
 

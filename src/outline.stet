@@ -74,6 +74,15 @@ pub fn Outline.nearness(self, point: Point) -> Nearness {
   Nearness { distance, outward: vec2(nearest_edge.y, -nearest_edge.x) / nearest_edge.length() }
 }
 
+// Whether a corner would meet a wall that lies in this direction before the edges beside it do. The
+// allowance is for an edge that lies flat against the wall.
+pub fn Outline.leads(self, corner: Int, direction: Point) -> Bool {
+  [corner - 1, corner + 1].all(neighbor => {
+    edge = @corners[neighbor.floor_mod(@corners.size)] - @corners[corner]
+    edge.dot(direction) <= 0.001 * edge.length()
+  })
+}
+
 // Whether an edge of the outline crosses the line from `a` to `b`.
 pub fn Outline.is_crossed_by(self, a: Point, b: Point) -> Bool {
   for at, start in @corners {

@@ -11,6 +11,7 @@ pub type Parts {
   pub readonly pivot: Point,
   pub readonly radius: F64,
   pub readonly rim: F64,
+  pub readonly anchor_radius: F64,  // From the pivot to the catch's furthest corner.
 }
 
 // A pallet is the block that carries a face, and an arm joins it to the pivot.
@@ -20,12 +21,15 @@ pub data Piece { side: Side, kind: PieceKind, outline: Outline }
 pub fn Parts.new(design: Design) -> Parts {
   require design.flaw() is none
 
+  pieces = cut_side(design, :entry) + cut_side(design, :exit)
+  distances = pieces.flat_map(piece => piece.outline.corners.map(corner => corner.length()))
   Parts {
     teeth: List.filled_by(design.wheel.teeth, index => cut_tooth(design, index)),
-    pieces: cut_side(design, :entry) + cut_side(design, :exit),
+    pieces,
     pivot: vec2(0.0, -design.pivot_mm()),
     radius: design.wheel.radius_mm,
     rim: design.rim_mm(),
+    anchor_radius: distances.max() else panic("the catch has corners"),
   }
 }
 
