@@ -1,0 +1,117 @@
+// Counts the teeth that get past the catch, and tells a skip from a proper release.
+import ./contact { Contact }
+import ./design { Design, Side }
+import ./parts { release_angle }
+
+// Microseconds since the pendulum was let go.
+pub type Micros = Int
+
+// Teeth are numbered from 1. `swing` counts the times that the pendulum had turned around.
+pub data Release { time: Micros, side: Side, tooth: Int, swing: Int, was_held: Bool, is_skip: Bool }
+
+// The sound of a tooth landing on a face.
+pub data Tick { time: Micros, side: Side }
+
+pub type Ledger {
+  pub readonly releases: List<Release> = [],
+  pub readonly swing: Int = 0,
+  has_swing_released: Bool = false,
+}
+  // A tooth that its face never held is always a skip.
+  claim every release in @releases { release.was_held or release.is_skip }
+
+  // So is every tooth but one in any swing, so the hand can't gain on the pendulum unlogged.
+  claim every i in 0..@releases.size {
+    every j in 0..i {
+      @releases[i].is_skip or @releases[j].is_skip or @releases[j].swing < @releases[i].swing
+    }
+  }
+  claim every release in @releases { release.swing <= @swing }
+  claim @has_swing_released
+    == any release in @releases { release.swing == @swing and not release.is_skip }
+
+pub fn Ledger.turn_around(edit self) {
+  claim @releases == old @releases
+
+  @swing += 1
+  @has_swing_released = false
+}
+
+pub fn Ledger.record(edit self, time: Micros, side: Side, tooth: Int, was_held: Bool) {
+  spec is_second = any earlier in old @releases {
+    earlier.swing == old @swing and not earlier.is_skip
+  }
+
+  claim @releases
+    == old @releases + [
+      Release {
+        time,
+        side,
+        tooth,
+        swing: old @swing,
+        was_held,
+        is_skip: is_second or not was_held,
+      },
+    ]
+
+  is_skip = @has_swing_released or not was_held
+  @releases.push(Release { time, side, tooth, swing: @swing, was_held, is_skip })
+  if not is_skip { @has_swing_released = true }
+}
+
+pub fn Ledger.skips(self) -> List<Release> {
+  claim every release in @releases { result.has(release) == release.is_skip }
+
+  @releases.filter(release => release.is_skip)
+}
+
+// The tooth that's to pass a face next. A tooth that recoils back under the face isn't awaited
+// again, so it's counted only once.
+type Gate { side: Side, passing: Int, opens_at: F64, is_held: Bool = false }
+
+fn Gate.new(design: Design, side: Side, passing: Int) -> Gate {
+  Gate { side, passing, opens_at: release_angle(design, side, passing) }
+}
+
+fn first_gate(design: Design, side: Side, wheel: F64) -> Gate {
+  var passing = -design.wheel.teeth
+  while release_angle(design, side, passing) <= wheel { passing += 1 }
+  Gate(design, side, passing)
+}
+
+// Watches a running clock.
+pub type Tally {
+  pub readonly ledger: Ledger = Ledger {},
+  pub readonly ticks: List<Tick> = [],
+  gates: [Gate; 2],
+  direction: F64 = 0.0,
+}
+
+pub fn Tally.new(design: Design, wheel: F64) -> Tally {
+  Tally { gates: [first_gate(design, :entry, wheel), first_gate(design, :exit, wheel)] }
+}
+
+// What the clock is doing at the end of a step.
+pub data Sight { time: Micros, wheel: F64, anchor_speed: F64, pressed: [Contact] }
+
+pub fn Tally.observe(edit self, design: Design, sight: Sight) {
+  if sight.anchor_speed * @direction < 0.0 { @ledger.turn_around() }
+  if sight.anchor_speed != 0.0 { @direction = sight.anchor_speed.sign() }
+
+  for edit gate in @gates {
+    index = gate.passing.floor_mod(design.wheel.teeth)
+    is_pressed = sight.pressed.any(found => found.side == gate.side and found.tooth == index)
+    if is_pressed and not gate.is_held {
+      gate.is_held = true
+
+      // The first landing only takes up the slack that the wheel was placed with.
+      if not @ledger.releases.is_empty() { @ticks.push(Tick { time: sight.time, side: gate.side }) }
+    }
+
+    while sight.wheel >= gate.opens_at {
+      tooth = gate.passing.floor_mod(design.wheel.teeth) + 1
+      @ledger.record(sight.time, gate.side, tooth, gate.is_held)
+      gate = Gate(design, gate.side, gate.passing + 1)
+    }
+  }
+}
