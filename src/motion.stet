@@ -32,6 +32,7 @@ pub type Mechanism {
   pub readonly speed: Angles,
   pub readonly contacts: List<Contact>,
   inertia: Angles,
+  last_step: F64 = 0.0,
 
   // No corner moves further than this in a step, so none can reach an edge that isn't a contact.
   stride: F64,
@@ -101,7 +102,10 @@ pub fn Mechanism.advance(edit self) -> Step {
   for halvings in 0..max_halvings {
     share = (0.5).powi(halvings)
     seconds = longest * share
-    free_speed = @speed + acceleration * seconds
+
+    // A speed belongs to the middle of its step. Otherwise, steps of changing length would drain as
+    // much from the pendulum as the air does.
+    free_speed = @speed + acceleration * ((@last_step + seconds) / 2.0)
     response = Collision {
       contacts: obstacles,
       free_speed,
@@ -126,6 +130,7 @@ pub fn Mechanism.advance(edit self) -> Step {
       }
 
       @time += seconds
+      @last_step = seconds
       @pose = pose
       @speed = response.speed
       @contacts = contacts

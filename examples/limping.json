@@ -1,0 +1,3 @@
+{
+  "catch": { "tilt_degrees": 0.6 }
+}

@@ -1,0 +1,3 @@
+{
+  "drive_newtons": 0.01
+}

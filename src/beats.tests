@@ -1,0 +1,25 @@
+// Beats between ticks that take turns on the two faces, starting with the entry.
+fn at_times(times: [Micros]) -> List<Beat> {
+  between(List.filled_by(times.size, at => Tick { time: times[at], side: Side.all[at % 2] }))
+}
+
+test "a limp needs two beats" {
+  expect limp(at_times([])) is none
+  expect limp(at_times([0, 1000])) is none
+  expect limp(at_times([5, 5, 5])) == Limp { mean: 0, worst: 0 }
+}
+
+test "a long beat and a short one in turn are a steady limp" {
+  beats = at_times([0, 1_100_000, 2_000_000, 3_100_000, 4_000_000])
+  expect limp(beats) == Limp { mean: 1000, worst: 1000 }
+  expect mean_seconds(beats, :entry) == 1.1 and mean_seconds(beats, :exit) == 0.9
+}
+
+test "one stumble shows in the worst limp" {
+  expect limp(at_times([0, 100, 200, 300, 400, 700])) == Limp { mean: 1250, worst: 5000 }
+}
+
+test "a limp of one percent is even, and any more isn't" {
+  expect limp(at_times([0, 1_010_000, 2_000_000]))?.is_even() == true
+  expect limp(at_times([0, 1_010_001, 2_000_000]))?.is_even() == false
+}

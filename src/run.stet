@@ -1,0 +1,165 @@
+// Runs a clock for as long as it takes to tell how it will go on.
+import math { pi }
+import ./beats { Beat, Limp }
+import ./contact
+import ./design { Design, Side }
+import ./motion { Mechanism, starting_wheel }
+import ./tally { Ledger, Micros, Sight, Tally, Tick }
+
+pub type Ending = settled | unsettled | stopped | ran_away
+
+pub data Run {
+  design: Design,
+  ending: Ending,
+  length: Micros,
+  ledger: Ledger,
+  ticks: List<Tick>,
+  knocks: List<Micros>,
+  reach: Reach,  // In the last round, or if the clock stopped, since its last release.
+  deepest_sink: F64,
+}
+
+// The furthest that the catch turned each way, in degrees clockwise.
+pub data Reach { low: F64, high: F64 }
+
+const no_reach = Reach { low: F64.infinity(), high: -F64.infinity() }
+
+fn Reach.including(self, degrees: F64) -> Reach {
+  Reach { low: min(@low, degrees), high: max(@high, degrees) }
+}
+
+// How far the catch turned in the direction that draws this face out of the wheel.
+pub fn Reach.withdrawal(self, side: Side) -> F64 {
+  if side == :entry { @high } else { -@low }
+}
+
+pub fn Reach.swing(self) -> F64 { (@high - @low) / 2.0 }
+
+pub fn micros(seconds: F64) -> Micros {
+  (seconds * 1e6).round().to_int() else panic("a run's times are finite")
+}
+
+pub fn seconds(time: Micros) -> F64 { F64(time) / 1e6 }
+
+// The clock is watched in rounds, each about as long as a turn of the wheel, so that every tooth
+// has its part in each. The air alone takes a swing to its final size with a time constant of Q /
+// pi periods, so 3 Q periods are ample for one that's ever going to settle.
+pub fn simulate(design: Design) -> Run {
+  require design.flaw() is none
+
+  var watch = Watch { mechanism: Mechanism(design), tally: Tally(design, starting_wheel(design)) }
+  var previous = watch.run_round()
+  rounds = 3 + (3.0 * design.pendulum.quality).to_int_clamped() / design.wheel.teeth
+  for _ in 0..rounds {
+    if watch.breakdown is not none { break }
+    reach = watch.run_round()
+    if watch.breakdown is none and has_settled(design, previous, reach) {
+      return watch.finish(:settled, reach)
+    }
+
+    previous = reach
+  }
+
+  watch.finish(watch.breakdown else :unsettled, previous)
+}
+
+// Whether the change that's still to come is under 0.5% of the swing, and too little to decide
+// whether the faces let go.
+fn has_settled(design: Design, previous: Reach, latest: Reach) -> Bool {
+  share_per_round = 1.0 - (-pi * F64(design.wheel.teeth) / design.pendulum.quality).exp()
+  to_come = (latest.swing() - previous.swing()).abs() / share_per_round
+  to_come <= 0.005 * latest.swing() and Side.all.all(side => {
+    to_come <= (latest.withdrawal(side) - design.face(side).depth_degrees).abs() / 2.0
+  })
+}
+
+type Watch {
+  mechanism: Mechanism,
+  tally: Tally,
+  knocks: List<Micros> = [],
+  deepest_sink: F64 = 0.0,
+  since_release: Reach = no_reach,
+  breakdown: Ending? = none,
+}
+
+// A wheel that's held gives the pendulum nothing, so a swing that's too short only gets shorter.
+const idle_periods = 3.0
+
+// Returns the reach of the catch over the round, which ends early if the clock breaks down.
+fn Watch.run_round(edit self) -> Reach {
+  end = @mechanism.time + F64(@mechanism.design.wheel.teeth) * @mechanism.design.period()
+  var reach = no_reach
+  while @mechanism.time < end and @breakdown is none {
+    @step()
+    reach = reach.including(@mechanism.pose.anchor.to_degrees())
+  }
+
+  reach
+}
+
+fn Watch.step(edit self) {
+  step = @mechanism.advance()
+  time = micros(@mechanism.time)
+  released = @tally.ledger.releases.size
+  @tally.observe(@mechanism.design, Sight {
+    time,
+    wheel: @mechanism.pose.wheel,
+    anchor_speed: @mechanism.speed.anchor,
+    pressed: step.pressed,
+  })
+
+  if @tally.ledger.releases.size > released { @since_release = no_reach }
+  @since_release = @since_release.including(@mechanism.pose.anchor.to_degrees())
+  if step.is_knock { @knocks.push(time) }
+  @deepest_sink = max(@deepest_sink, contact.sink(@mechanism.contacts))
+  @breakdown = breakdown(@mechanism.design, @tally.ledger, time)
+}
+
+fn breakdown(design: Design, ledger: Ledger, time: Micros) -> Ending? {
+  idle = time - (ledger.releases.last()?.time else 0)
+  if seconds(idle) > idle_periods * design.period() { return :stopped }
+
+  // The wheel has spun a whole turn within one swing.
+  turn_ago = ledger.releases.get(ledger.releases.size - 2 * design.wheel.teeth)
+  if turn_ago?.swing == ledger.swing { :ran_away } else { none }
+}
+
+fn Watch.finish(self, ending: Ending, reach: Reach) -> Run {
+  Run {
+    design: @mechanism.design,
+    ending,
+    length: micros(@mechanism.time),
+    ledger: @tally.ledger,
+    ticks: @tally.ticks,
+    knocks: @knocks,
+    reach: if ending == :stopped { @since_release } else { reach },
+    deepest_sink: @deepest_sink,
+  }
+}
+
+// The beats that the clock is judged by, which are those of the wheel's last turn.
+pub fn Run.last_beats(self) -> List<Beat> {
+  beats.between(@ticks.last_items(2 * @design.wheel.teeth + 1))
+}
+
+pub fn Run.limp(self) -> Limp? { beats.limp(@last_beats()) }
+
+pub table Verdict | words: Str {
+  even            | "ticks evenly"
+  limps           | "limps"
+  skips           | "skips"
+  stops           | "stops"
+}
+
+pub fn Run.verdict(self) -> Verdict {
+  claim (result == :stops) == (@ending == :stopped)
+  claim (result == :even or result == :limps)
+    == (@ending is :settled | :unsettled
+      and every release in @ledger.releases { not release.is_skip })
+  claim if result == :even { @limp() is some(limp) and limp.is_even() }
+  claim if result == :limps and @limp() is some(limp) { not limp.is_even() }
+
+  if @ending == :stopped { return :stops }
+  if @ending == :ran_away or @ledger.releases.any(release => release.is_skip) { return :skips }
+  if @limp() is some(limp) and limp.is_even() { :even } else { :limps }
+}
