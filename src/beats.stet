@@ -21,7 +21,7 @@ pub fn between(ticks: [Tick]) -> List<Beat> {
 // A limp is the difference between two neighboring beats, in hundredths of a percent of their sum.
 pub data Limp { mean: Int, worst: Int }
 
-const even_limit = 100
+pub const even_limit = 100
 
 pub fn Limp.is_even(self) -> Bool { @worst <= even_limit }
 

@@ -1,6 +1,8 @@
 import cli
 import io
 import ./design { Design }
+import ./report
+import ./run
 
 // Simulates a clock's escapement.
 data Options {
@@ -16,6 +18,7 @@ fn read_design(file: cli.File?) -> Design {
 fn main() -> u8 {
   options = cli.read<Options>("escapement") catch e { return cli.report(e) }
   clock = read_design(options.design) catch e { return io.report(2, "escapement: {e}") }
-  Console.print("The free pendulum beats every {(clock.period() / 2.0).to_fixed(4)} s.")
+  outcome = run.simulate(clock) catch e { return io.report(2, "escapement: {e}") }
+  io.write_stdout(report.write(outcome)) catch e { return io.report(1, "escapement: {e}") }
   0
 }

@@ -21,3 +21,17 @@ test "a number out of range is refused with its place" with scenarios {
     expect run_command("clock.json") == refusal(`"pendulum.length_mm": must be 50 to 20000`)
   })
 }
+
+test "a catch that doesn't fit is refused" with scenarios {
+  with_design(`{"pendulum": {"start_degrees": 12}}`, () => {
+    expect run_command("clock.json")
+      == refusal("at the pendulum's starting swing, the catch doesn't fit between the teeth")
+  })
+}
+
+test "a clock that stops is an answer, and not an error" with scenarios {
+  with_design(`{"drive_newtons": 0}`, () => {
+    result = run_command("clock.json")
+    expect result.exit_code == 0 and result.stdout.starts_with("The clock stops.\n")
+  })
+}

@@ -1,0 +1,111 @@
+// Puts a run into words.
+import ./beats { Limp }
+import ./design { Side }
+import ./run { Run, seconds }
+import ./tally { Micros, Release }
+
+pub fn write(run: Run) -> Text {
+  [outcome(run), beat_times(run), count(run), skip_log(run)]
+    .filter(part => not part.is_empty())
+    .join("\n")
+}
+
+pub fn time(at: Micros) -> Text { "{seconds(at).to_fixed(3)} s" }
+
+pub fn hundredths(amount: Int) -> Text { (F64(amount) / 100.0).to_fixed(2) }
+
+fn outcome(run: Run) -> Text {
+  swing = "{run.reach.swing().to_fixed(2)}° each way"
+  detail = match run.ending {
+    :settled => "Its swing has settled at {swing} after {time(run.length)}."
+    :unsettled => "Its swing is {swing} after {time(run.length)}, and hasn't settled."
+    :ran_away => "By {time(run.length)}, the wheel had spun a whole turn in a single swing."
+    :stopped => why_it_stopped(run)
+  }
+
+  var text = "The clock {run.verdict().words}.\n{detail}\n"
+  if run.knocks.first() is some(first) {
+    text += "The wheel halted the pendulum {run.knocks.size.with_noun("time", "times")}, first at {time(first)}.\n"
+  }
+
+  text
+}
+
+const barely_degrees = 0.05
+
+fn why_it_stopped(run: Run) -> Text {
+  last = run.ledger.releases.last()?.time
+  when = if last is some(at) {
+    "No tooth is released after {time(at)}"
+  } else {
+    "No tooth is ever released"
+  }
+
+  if run.knocks.any(knock => knock >= (last else 0)) {
+    return "{when}: the catch jams against the wheel."
+  }
+
+  if run.ledger.releases.last() is some(release) and run.reach.swing() < barely_degrees {
+    return "{when}: the swing barely clears the {release.side} face, which comes to rest on the tooth's tip."
+  }
+
+  // Just after a release the catch is still clear of that face, so the other is the one at fault.
+  short =
+    Side.all.first_where(side => run.reach.withdrawal(side) < run.design.face(side).depth_degrees)
+  if short is some(side) {
+    needed = run.design.face(side).depth_degrees.to_fixed(3)
+    "{when}: the {side} face lets go at {needed}°, and the catch turns only to {run.reach.withdrawal(side).to_fixed(3)}°."
+  } else {
+    "{when}, though the swing is wide enough. Check the drive, the span and the faces' widths."
+  }
+}
+
+fn beat_times(run: Run) -> Text {
+  last = run.last_beats()
+  limp = run.limp() else return "There are too few beats to compare.\n"
+  var text = "The last {last.size} beats\n"
+  for side in Side.all {
+    if beats.mean_seconds(last, side) is some(mean) {
+      text += row("on the {side} face", "{mean.to_fixed(4)} s")
+    }
+  }
+
+  text + row("limp", "{limp_words(limp)} (up to {hundredths(beats.even_limit)}% is even)")
+}
+
+fn limp_words(limp: Limp) -> Text {
+  "{hundredths(limp.mean)}% on average, {hundredths(limp.worst)}% at worst"
+}
+
+fn count(run: Run) -> Text {
+  released = run.ledger.releases.size
+  marks = 2 * run.design.wheel.teeth
+  sink = "{run.deepest_sink.to_fixed(5)} mm (the tolerance is {run.design.tolerance_mm} mm)"
+  "The whole run\n"
+    + row("teeth released", "{released}, so the hand is at mark {released % marks} of {marks}")
+    + row("teeth skipped", "{run.ledger.skips().size}")
+    + row("deepest sink", sink)
+}
+
+// A short tooth makes others skip by leaving early, so each line also names the tooth before.
+fn skip_log(run: Run) -> Text {
+  var lines = ""
+  for at, release in run.ledger.releases {
+    if release.is_skip { lines += skip_line(release, run.ledger.releases.get(at - 1)) }
+  }
+
+  if lines.is_empty() { "" } else { "Skipped teeth\n{lines}" }
+}
+
+fn skip_line(skip: Release, previous: Release?) -> Text {
+  how = if skip.was_held { "within the same swing" } else { "untouched" }
+  after = if previous is some(other) {
+    ", after tooth {other.tooth} left the {other.side} face"
+  } else {
+    ""
+  }
+
+  row(time(skip.time), "tooth {skip.tooth} passed the {skip.side} face {how}{after}")
+}
+
+fn row(label: Str, value: Str) -> Text { "  {label.pad_end(18)} {value}\n" }

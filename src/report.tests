@@ -1,0 +1,42 @@
+import ./design
+
+fn report_on(json: Str) -> Text { write(run.simulate(design.parse(json))) }
+
+test "a healthy clock's report" {
+  expect report_on(`{}`) == """
+    The clock ticks evenly.
+    Its swing has settled at 3.14° each way after 240.050 s.
+
+    The last 60 beats
+      on the entry face  1.0012 s
+      on the exit face   1.0003 s
+      limp               0.05% on average, 0.09% at worst (up to 1.00% is even)
+
+    The whole run
+      teeth released     240, so the hand is at mark 0 of 60
+      teeth skipped      0
+      deepest sink       0.00009 mm (the tolerance is 0.01 mm)
+
+    """
+}
+
+test "a clock that stops is told why" {
+  expect report_on(`{"drive_newtons": 0.01}`).contains("the swing barely clears the entry face")
+  expect report_on(`{"pendulum": {"start_degrees": 1}}`).contains(
+    "No tooth is ever released: the entry face lets go at 1.300°, and the catch turns only to 1.0"
+  )
+  expect report_on(`{"catch": {"exit": {"width_mm": 3}}}`).contains("the catch jams")
+  expect report_on(`{"catch": {"span_teeth": 7}}`).contains("the swing is wide enough")
+}
+
+test "the log has a line for every skip" {
+  worn = `{"wheel": {"worn": [{"tooth": 7, "shorter_mm": 1}]}}`
+  shallow = `{"catch": {"entry": {"depth_degrees": -1}, "exit": {"depth_degrees": -1}}}`
+  outcome = run.simulate(design.parse(each(worn, shallow)))
+  lines = write(outcome).lines().filter(line => line.contains(" passed the "))
+  expect lines.size == outcome.ledger.skips().size > 0
+  for at, skip in outcome.ledger.skips() {
+    expect lines[at].starts_with("  {time(skip.time)}")
+    expect lines[at].contains("tooth {skip.tooth} passed the {skip.side} face")
+  }
+}
