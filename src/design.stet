@@ -124,6 +124,16 @@ pub fn Design.face(self, side: Side) -> Face {
   }
 }
 
+pub fn Design.with_tilt(self, degrees: Offset) -> Design {
+  claim identical(result.anchor.tilt_degrees, degrees)
+  claim identical(self, Design {
+    ..result,
+    anchor: Anchor { ..result.anchor, tilt_degrees: @anchor.tilt_degrees },
+  })
+
+  Design { ..self, anchor: Anchor { ..@anchor, tilt_degrees: degrees } }
+}
+
 // The angle from one tooth to the next, in radians.
 pub fn Design.pitch(self) -> F64 { tau / F64(@wheel.teeth) }
 

@@ -35,3 +35,18 @@ test "a clock that stops is an answer, and not an error" with scenarios {
     expect result.exit_code == 0 and result.stdout.starts_with("The clock stops.\n")
   })
 }
+
+fn between(text: Str, before: Str, after: Str) -> Text {
+  rest = text.cut_text(before).1 else panic("the report doesn't say {before}")
+  rest.cut_text(after).0
+}
+
+test "the suggested option gives just the limp that was promised" with scenarios {
+  with_design(`{"catch": {"tilt_degrees": 0.25, "exit": {"depth_degrees": 1.7}}}`, () => {
+    first = run_command("clock.json").stdout
+    expect first.starts_with("The clock limps.") and first.contains("° counterclockwise")
+    second = run_command("clock.json --tilt {between(first, "(--tilt ", ")")}").stdout
+    expect second.starts_with("The clock ticks evenly.") and not second.contains("Suggestion")
+    expect between(second, "  limp  ", " (").trim() == between(first, "the limp was ", ".\n")
+  })
+}

@@ -3,9 +3,10 @@ import ./beats { Limp }
 import ./design { Side }
 import ./run { Run, seconds }
 import ./tally { Micros, Release }
+import ./tilt { Advice }
 
-pub fn write(run: Run) -> Text {
-  [outcome(run), beat_times(run), count(run), skip_log(run)]
+pub fn write(run: Run, advice: Advice?) -> Text {
+  [outcome(run), beat_times(run), tilt_words(run, advice), count(run), skip_log(run)]
     .filter(part => not part.is_empty())
     .join("\n")
 }
@@ -75,6 +76,19 @@ fn beat_times(run: Run) -> Text {
 
 fn limp_words(limp: Limp) -> Text {
   "{hundredths(limp.mean)}% on average, {hundredths(limp.worst)}% at worst"
+}
+
+fn tilt_words(run: Run, advice: Advice?) -> Text {
+  if advice is some(found) {
+    change = found.degrees - run.design.anchor.tilt_degrees
+    way = if change > 0.0 { "clockwise" } else { "counterclockwise" }
+    "Suggestion: turn the catch {change.abs().to_fixed(2)}° {way} (--tilt {found.degrees.to_fixed(2)}).\n"
+      + "Run again with that tilt, the limp was {limp_words(found.limp)}.\n"
+  } else if run.limp()?.is_even() == false {
+    "No tilt is suggested: none was found that keeps the clock going more evenly, with no skips.\n"
+  } else {
+    ""
+  }
 }
 
 fn count(run: Run) -> Text {

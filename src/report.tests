@@ -1,6 +1,6 @@
 import ./design
 
-fn report_on(json: Str) -> Text { write(run.simulate(design.parse(json))) }
+fn report_on(json: Str) -> Text { write(run.simulate(design.parse(json)), none) }
 
 test "a healthy clock's report" {
   expect report_on(`{}`) == """
@@ -33,7 +33,7 @@ test "the log has a line for every skip" {
   worn = `{"wheel": {"worn": [{"tooth": 7, "shorter_mm": 1}]}}`
   shallow = `{"catch": {"entry": {"depth_degrees": -1}, "exit": {"depth_degrees": -1}}}`
   outcome = run.simulate(design.parse(each(worn, shallow)))
-  lines = write(outcome).lines().filter(line => line.contains(" passed the "))
+  lines = write(outcome, none).lines().filter(line => line.contains(" passed the "))
   expect lines.size == outcome.ledger.skips().size > 0
   for at, skip in outcome.ledger.skips() {
     expect lines[at].starts_with("  {time(skip.time)}")

@@ -1,0 +1,74 @@
+// Looks for a tilt of the catch that evens out the beat. Geometry proposes one, and a rerun
+// decides.
+import math { pi }
+import ./beats { Limp }
+import ./design { Design, Offset }
+import ./run { Run }
+
+// The tilt replaces the design's own, and `limp` is what the rerun measured.
+pub data Advice { degrees: Offset, limp: Limp }
+
+const max_reruns = 5
+
+pub fn suggest(original: Run) -> Advice? {
+  claim if result is some(advice) {
+    rerun(original.design, advice.degrees) is some(again)
+      and again.limp() == advice.limp
+      and again.verdict() is :even | :limps
+  }
+
+  claim if result is some(advice) {
+    original.limp() is some(before)
+      and advice.limp.mean < before.mean
+      and advice.limp.worst < before.worst
+  }
+
+  before = try original.limp()
+  if before.is_even() { return none }
+
+  var best: Advice? = none, next = estimate(original)
+  for _ in 0..max_reruns {
+    invariant if best is some(advice) {
+      rerun(original.design, advice.degrees) is some(again)
+        and again.limp() == advice.limp
+        and again.verdict() is :even | :limps
+        and advice.limp.mean < before.mean
+        and advice.limp.worst < before.worst
+    }
+
+    degrees = next else break
+    again = rerun(original.design, degrees) else break
+    to_beat = best?.limp else before
+    if again.limp() is some(limp)
+        and again.verdict() is :even | :limps
+        and limp.mean < to_beat.mean
+        and limp.worst < to_beat.worst {
+      best = Advice { degrees, limp }
+    }
+
+    next = estimate(again)
+  }
+
+  best
+}
+
+// Returns none if the clock can't be run at that tilt, which is then no tilt to suggest.
+fn rerun(design: Design, degrees: Offset) -> Run? {
+  run.simulate(design.with_tilt(degrees)) catch _ { none }
+}
+
+// The tilt that would center this run's swing between the faces, or none if there's no other to
+// try. It's rounded as the report prints it, so the tilt that's tried is the one that's suggested.
+fn estimate(latest: Run) -> Offset? {
+  entry = try beats.mean_seconds(latest.last_beats(), :entry)
+  exit = try beats.mean_seconds(latest.last_beats(), :exit)
+
+  // A clockwise tilt lifts the entry face, and so shortens its beat. The pendulum is already
+  // slowing when a face lets go, so each degree counts for more than it would at the bottom.
+  depth = (latest.design.anchor.entry.depth_degrees + latest.design.anchor.exit.depth_degrees) / 2.0
+  swing = latest.reach.swing()
+  leverage = (swing * swing - depth * depth).max_ignoring_nan(swing * swing / 4.0).sqrt()
+  current = latest.design.anchor.tilt_degrees
+  degrees = (current + leverage * (pi / 2.0 * (entry - exit) / (entry + exit)).sin()).round_to(2)
+  if degrees == current { none } else { Offset.of(degrees + 0.0) }  // The sum turns -0 into 0.
+}

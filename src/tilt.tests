@@ -1,0 +1,30 @@
+import ./design { Anchor, Face, Wear, Wheel }
+
+fn advice_for(clock: Design) -> Advice? { suggest(run.simulate(clock)) }
+
+test "a tilted catch is set level again" {
+  advice =
+    advice_for(Design {}.with_tilt(each(-1.6, -0.2, 0.6))) else panic("no tilt was suggested")
+  expect advice.degrees.is_near(0.0, 0.011) and advice.limp.is_even()
+}
+
+test "a face that's too deep is made up for by half of the difference" {
+  clock = Design { anchor: Anchor { exit: Face { depth_degrees: 1.9 } } }
+  advice = advice_for(clock) else panic("no tilt was suggested")
+  expect advice.degrees.is_near(-0.3, 0.021) and advice.limp.is_even()
+}
+
+test "a clock that stops for being out of beat is set going" {
+  clock = Design { drive_newtons: 0.04 }.with_tilt(1.3)
+  expect run.simulate(clock).verdict() == :stops
+  advice = advice_for(clock) else panic("no tilt was suggested")
+  expect run.simulate(clock.with_tilt(advice.degrees)).verdict() == :even
+}
+
+test "no tilt is suggested for an even clock, or where it wouldn't leave a working one" {
+  expect advice_for(Design {}) is none
+  expect advice_for(Design { drive_newtons: 0.0 }) is none
+  expect advice_for(Design { drive_newtons: 0.01 }.with_tilt(0.6)) is none
+  worn = Wheel { worn: [Wear { tooth: 7, shorter_mm: 1.0 }] }
+  expect advice_for(Design { wheel: worn }.with_tilt(each(0.0, 0.3))) is none
+}
