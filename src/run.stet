@@ -1,10 +1,11 @@
 // Runs a clock for as long as it takes to tell how it will go on.
 import math { pi }
 import ./beats { Beat, Limp }
-import ./contact
+import ./contact { Angles }
 import ./design { Design, Side }
 import ./motion { Mechanism, starting_wheel }
 import ./tally { Ledger, Micros, Sight, Tally, Tick }
+import ./track { Frame, Span, Track }
 
 pub type Ending = settled | unsettled | stopped | ran_away
 
@@ -15,6 +16,7 @@ pub data Run {
   ledger: Ledger,
   ticks: List<Tick>,
   knocks: List<Micros>,
+  track: Track,
   reach: Reach,  // In the last round, or if the clock stopped, since its last release.
   deepest_sink: F64,
 }
@@ -47,7 +49,7 @@ pub fn seconds(time: Micros) -> F64 { F64(time) / 1e6 }
 pub fn simulate(design: Design) -> Run {
   require design.flaw() is none
 
-  var watch = Watch { mechanism: Mechanism(design), tally: Tally(design, starting_wheel(design)) }
+  var watch = Watch(design)
   var previous = watch.run_round()
   rounds = 3 + (3.0 * design.pendulum.quality).to_int_clamped() / design.wheel.teeth
   for _ in 0..rounds {
@@ -76,10 +78,28 @@ fn has_settled(design: Design, previous: Reach, latest: Reach) -> Bool {
 type Watch {
   mechanism: Mechanism,
   tally: Tally,
+  track: Track,
   knocks: List<Micros> = [],
   deepest_sink: F64 = 0.0,
   since_release: Reach = no_reach,
   breakdown: Ending? = none,
+}
+
+// The simulation may use half of the tolerance. The track may stray by a fifth of it for each of
+// the two parts, which leaves a tenth for rounding in the picture.
+fn Watch.new(design: Design) -> Watch {
+  mechanism = Mechanism(design)
+  stray = design.tolerance_mm / 5.0
+  allowance = Angles {
+    wheel: stray / mechanism.parts.radius,
+    anchor: stray / mechanism.parts.anchor_radius,
+  }
+
+  Watch {
+    tally: Tally(design, starting_wheel(design)),
+    track: Track(mechanism.pose, allowance),
+    mechanism,
+  }
 }
 
 // A wheel that's held gives the pendulum nothing, so a swing that's too short only gets shorter.
@@ -98,7 +118,11 @@ fn Watch.run_round(edit self) -> Reach {
 }
 
 fn Watch.step(edit self) {
+  start = micros(@mechanism.time)
   step = @mechanism.advance()
+  @track.add_span(Span { start, phase: step.phase, side: step.pressed.first()?.side })
+  @track.add_frame(Frame { seconds: @mechanism.time, pose: @mechanism.pose })
+
   time = micros(@mechanism.time)
   released = @tally.ledger.releases.size
   @tally.observe(@mechanism.design, Sight {
@@ -132,6 +156,7 @@ fn Watch.finish(self, ending: Ending, reach: Reach) -> Run {
     ledger: @tally.ledger,
     ticks: @tally.ticks,
     knocks: @knocks,
+    track: @track,
     reach: if ending == :stopped { @since_release } else { reach },
     deepest_sink: @deepest_sink,
   }

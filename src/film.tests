@@ -1,0 +1,60 @@
+import ./design
+import ./overlap { deepest_overlap }
+import ./parts { Parts }
+
+fn run_of(json: Str) -> Run { run.simulate(design.parse(json)) }
+
+const worn = `{"wheel": {"worn": [{"tooth": 7, "shorter_mm": 1}]}}`
+
+test "the film shows the first skip, or the last release before a stop" {
+  skipping = run_of(worn)
+  window = choose_window(skipping, none, none)
+  expect window.from < skipping.ledger.skips()[0].time < window.to
+
+  stopping = run_of(`{"drive_newtons": 0.01}`)
+  hand = shoot(stopping, choose_window(stopping, none, none)).hand
+  expect hand.moves.size >= 2 and hand.start + hand.moves.size == stopping.ledger.releases.size
+}
+
+test "a window is kept within the run" {
+  short = run_of(`{"drive_newtons": 0}`)
+  expect choose_window(short, none, none).from == 0
+  expect choose_window(short, 5_000_000, 9_000_000) == Window { from: 5_000_000, to: short.length }
+  expect choose_window(short, none, 9_000_000) == Window { from: 0, to: short.length }
+  expect choose_window(short, short.length, none) fails PastTheEnd { end: short.length }
+}
+
+test "between its frames, the film keeps the teeth out of the catch" {
+  set_time_limit(120s)
+  outcome = run_of(
+    each(
+      worn,
+      `{"tolerance_mm": 0.001}`,
+      `{"tolerance_mm": 0.1, "catch": {"exit": {"recoil_degrees": 30}}}`,
+      `{"drive_newtons": 3}`,
+      `{"catch": {"exit": {"width_mm": 3}}}`,
+    )
+  )
+  frames = shoot(outcome, choose_window(outcome, none, none)).frames
+  shapes = Parts(outcome.design)
+  for at in 1..frames.size {
+    for quarter in 0..4 {
+      pose = frames[at - 1].pose + (frames[at].pose - frames[at - 1].pose) * (F64(quarter) / 4.0)
+      expect deepest_overlap(shapes, pose.wheel, pose.anchor) <= outcome.design.tolerance_mm
+    }
+  }
+}
+
+test "the hand and the wheel never part by a whole mark" {
+  outcome = run_of(
+    each(`{}`, worn, `{"catch": {"entry": {"depth_degrees": -1}, "exit": {"depth_degrees": -1}}}`)
+  )
+  film = shoot(outcome, Window { from: 0, to: outcome.length })
+  for time in 0..outcome.length by 50_000 {
+    turned = pose_at(film.frames, seconds(time)).wheel - film.frames[0].pose.wheel
+    shown = film.hand.start + film.hand.moves.count(move => move.time <= time)
+
+    // The first tooth starts two thirds of a mark before its release.
+    expect -0.4 < turned.to_degrees() / 6.0 - F64(shown) < 0.8
+  }
+}
