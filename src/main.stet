@@ -1,35 +1,78 @@
 import cli
 import io
 import ./design { Design, Offset }
+import ./film
+import ./picture
 import ./report
-import ./run
+import ./run { micros }
 import ./tilt
 
-// Simulates a clock's escapement.
+// Simulates a clock's escapement. Prints a beat report, and saves a slow-motion SVG.
 data Options {
   design: cli.File?,  // a JSON file that describes the clock (default: a healthy one)
-  tilt: Offset?,      // tilt the catch this many degrees clockwise, in place of the design's tilt
+  out: cli.File?,  // where to save the SVG (default: clock.svg)
+  tilt: Offset?,  // tilt the catch this many degrees clockwise, in place of the design's tilt
+  from: Start?,  // start the SVG this far into the run (default: near what decided the verdict)
+  length: Length?,  // how much of the run the SVG shows (default: four beats)
+  slow: Slowdown?,  // how many times slower it plays (default: about 5 seconds a beat)
 }
 
-Options is cli.Cli { design as "DESIGN", tilt as "--tilt DEGREES" }
+Options is cli.Cli {
+  design as "DESIGN"
+  out as "-o --out FILE"
+  tilt as "--tilt DEGREES"
+  from as "--from SECONDS"
+  length as "--length SECONDS"
+  slow as "--slow TIMES"
+}
 
-fn read_design(options: Options) -> Design {
-  clock = if options.design is some(file) {
-    design.parse(io.read_text(file.path()))
-  } else {
-    Design {}
+type Start = F64 where 0.0 <= it <= 1e6, "must be 0 to 1000000"
+type Length = F64 where 0.001 <= it <= 1e6, "must be 0.001 to 1000000"
+type Slowdown = F64 where 1.0 <= it <= 1e4, "must be 1 to 10000"
+
+data OverwritesDesign {}
+
+OverwritesDesign is Shown {
+  fn text(self) -> LogLine {
+    "the SVG would replace the design, so choose another name with --out"
+  }
+}
+
+fn read_design(options: Options, out: Path) -> Design {
+  var clock = Design {}
+  if options.design is some(file) {
+    clock = design.parse(io.read_text(file.path()))
+    if io.is_same_file(file.path(), out) { fail OverwritesDesign {} }
   }
 
   if options.tilt is some(degrees) { clock.with_tilt(degrees) } else { clock }
 }
 
+data Findings { report: Text, svg: Text }
+
+fn examine(clock: Design, options: Options) -> Findings {
+  outcome = run.simulate(clock)
+  window = film.choose_window(
+    outcome,
+    options.from.map(at => micros(at)),
+    options.length.map(at => micros(at)),
+  )
+  shown = film.shoot(outcome, window)
+  slowdown = options.slow else (10.0 / clock.period()).ceil()
+  Findings {
+    report: report.write(outcome, tilt.suggest(outcome)),
+    svg: picture.draw(outcome, shown, slowdown).xml(),
+  }
+}
+
 fn main() -> u8 {
   options = cli.read<Options>("escapement") catch e { return cli.report(e) }
-  clock = read_design(options) catch e { return io.report(2, "escapement: {e}") }
-  outcome = run.simulate(clock) catch e { return io.report(2, "escapement: {e}") }
-  io.write_stdout(report.write(outcome, tilt.suggest(outcome))) catch e {
-    return io.report(1, "escapement: {e}")
+  out: Path = if options.out is some(file) { file.path() } else { "clock.svg" }
+  findings = examine(read_design(options, out), options) catch e {
+    return io.report(2, "escapement: {e}")
   }
 
+  io.save_or_print(out, add => add(findings.svg)) catch e { return io.report(1, "escapement: {e}") }
+  io.write_stdout(findings.report) catch e { return io.report(1, "escapement: {e}") }
   0
 }

@@ -1,5 +1,5 @@
 // These tests run the real main on a simulated machine.
-import server/scenarios { CommandResult, run_command }
+import server/scenarios { CommandResult, read_file, run_command }
 
 fn with_design(text: Str, scene: fn()) {
   scenarios.run(main, autostart: false, files: [("clock.json", text)], scene)
@@ -48,5 +48,32 @@ test "the suggested option gives just the limp that was promised" with scenarios
     second = run_command("clock.json --tilt {between(first, "(--tilt ", ")")}").stdout
     expect second.starts_with("The clock ticks evenly.") and not second.contains("Suggestion")
     expect between(second, "  limp  ", " (").trim() == between(first, "the limp was ", ".\n")
+  })
+}
+
+test "the SVG shows the stretch and the speed that were asked for" with scenarios {
+  with_design(`{}`, () => {
+    expect run_command("").exit_code == 0
+    expect read_file("clock.svg")?.contains("5 times slower") == true
+    expect run_command("--from 10 --length 0.5 --slow 40 -o tick.svg").exit_code == 0
+    svg = read_file("tick.svg") else ""
+    expect svg.contains("10.000 s to 10.500 s") and svg.contains(`dur="20s"`)
+  })
+}
+
+test "a refused command saves nothing, and never replaces the design" with scenarios {
+  with_design(`{"drive_newtons": 0}`, () => {
+    expect run_command("clock.json -o ./clock.json")
+      == refusal("the SVG would replace the design, so choose another name with --out")
+    expect run_command("clock.json --from 7").stderr.contains("past the end of the run, at 6.00")
+    expect run_command(each("--length 0", "--slow 0", "--from -1", "--tilt 16")).exit_code == 2
+    expect read_file("clock.json") == `{"drive_newtons": 0}` and read_file("clock.svg") is none
+  })
+}
+
+test "an SVG that can't be saved is an error" with scenarios {
+  with_design(`{}`, () => {
+    result = run_command("-o nowhere/clock.svg")
+    expect result.exit_code == 1 and result.stderr.contains("nowhere")
   })
 }

@@ -1,0 +1,17 @@
+<style>
+svg { font-family: Georgia, "DejaVu Serif", serif; fill: #2b2620 }
+.paper { fill: #efe8d8 }
+.panel { fill: #fdfaf2 }
+.title { font-size: 32px }
+.heading { font-size: 17px }
+.note { font-size: 14px; fill: #6b6252 }
+.tooth { fill: #cfa23c }
+.worn { fill: #b3531f }
+.rim { fill: none; stroke: #cfa23c }
+.engraved { fill: #6b4e10; text-anchor: middle }
+.arm { fill: #8994a1 }
+.pallet { fill: #566270 }
+.pin { fill: #2b2620 }
+.rod { stroke: #c4bba8 }
+.bob { fill: #a39a87 }
+</style>
