@@ -2,6 +2,7 @@
 import markup
 import ./film { Window }
 import ./run { seconds }
+import ./tally { Micros }
 
 pub data Projector { window: Window, slowdown: F64 }
 
@@ -38,4 +39,17 @@ pub fn Projector.turning(self, name: Literal, change: Change, keys: [Key], conte
   require keys.size > 0, change is :turn | :jump
 
   "<g class=\"{name}\" transform=\"rotate({number(keys[0].1)})\">{@animate(change, keys)}{content}</g>\n"
+}
+
+// Shows `content` only from the start of each interval until its end, or if it has none, until the
+// film ends. The intervals are in order.
+pub fn Projector.showing(self, intervals: [(Micros, Micros?)], content: Html) -> Html {
+  is_shown_first = intervals.first()?.0 == @window.from
+  var keys: List<Key> = if is_shown_first { [] } else { [(seconds(@window.from), 0.0)] }
+  for (start, end) in intervals {
+    keys.push((seconds(start), 1.0))
+    if end is some(time) { keys.push((seconds(time), 0.0)) }
+  }
+
+  "<g opacity=\"{if is_shown_first { 1 } else { 0 }}\">{@animate(:show, keys)}{content}</g>\n"
 }

@@ -2,6 +2,7 @@
 import markup
 import ./animation { Projector, number }
 import ./design { Design, Side }
+import ./dial
 import ./film { Film }
 import ./report
 import ./run { Run }
@@ -24,6 +25,7 @@ pub fn draw(run: Run, film: Film, slowdown: F64) -> Html {
     <svg x="30" y="76" width="600" height="600" viewBox="{works.whole_view(run.design)}">{moving}</svg>
     {close_up(run.design, :entry, 650, moving)}
     {close_up(run.design, :exit, 920, moving)}
+    <g transform="translate(920 380)"><rect class="panel" width="250" height="296"/>{dial.draw(run.design, film, projector)}</g>
     </svg>
 
     """

@@ -14,4 +14,9 @@ svg { font-family: Georgia, "DejaVu Serif", serif; fill: #2b2620 }
 .pin { fill: #2b2620 }
 .rod { stroke: #c4bba8 }
 .bob { fill: #a39a87 }
+.small { font-size: 12px; text-anchor: middle }
+.count { font-size: 24px; text-anchor: middle }
+.dial { fill: #fff; stroke: #cfa23c; stroke-width: 3 }
+.mark { stroke: #2b2620 }
+.needle { fill: #1f3f77 }
 </style>
