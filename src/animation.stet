@@ -53,3 +53,9 @@ pub fn Projector.showing(self, intervals: [(Micros, Micros?)], content: Html) ->
 
   "<g opacity=\"{if is_shown_first { 1 } else { 0 }}\">{@animate(:show, keys)}{content}</g>\n"
 }
+
+// Slides `content` this far to the right in the course of the film.
+pub fn Projector.sweeping(self, distance: F64, content: Html) -> Html {
+  keys = [(seconds(@window.from), 0.0), (seconds(@window.to), distance)]
+  "<g>{@animate(:slide, keys)}{content}</g>\n"
+}

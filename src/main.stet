@@ -60,7 +60,7 @@ fn examine(clock: Design, options: Options) -> Findings {
   shown = film.shoot(outcome, window)
   slowdown = options.slow else (10.0 / clock.period()).ceil()
   Findings {
-    report: report.write(outcome, tilt.suggest(outcome)),
+    report: report.write(outcome, tilt.suggest(outcome), shown),
     svg: picture.draw(outcome, shown, slowdown).xml(),
   }
 }

@@ -57,6 +57,12 @@ fn root(design: Design) -> (F64, F64) {
   (front, front - design.tooth.root_mm / design.rim_mm())
 }
 
+// The bearing of the middle of a tooth's root, on the wheel.
+pub fn root_bearing(design: Design, index: Int) -> F64 {
+  (front, back) = root(design)
+  (front + back) / 2.0 - F64(index) * design.pitch()
+}
+
 fn cut_tooth(design: Design, index: Int) -> Outline {
   bearing = -F64(index) * design.pitch()
   (radius, front, back) = tip(design, index)

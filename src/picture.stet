@@ -4,6 +4,7 @@ import ./animation { Projector, number }
 import ./design { Design, Side }
 import ./dial
 import ./film { Film }
+import ./phases
 import ./report
 import ./run { Run }
 import ./works
@@ -23,20 +24,23 @@ pub fn draw(run: Run, film: Film, slowdown: F64) -> Html {
     <text class="note" x="1170" y="50" text-anchor="end">{shown} of the run, {number(slowdown)} times slower</text>
     <rect class="panel" x="30" y="76" width="600" height="600"/>
     <svg x="30" y="76" width="600" height="600" viewBox="{works.whole_view(run.design)}">{moving}</svg>
-    {close_up(run.design, :entry, 650, moving)}
-    {close_up(run.design, :exit, 920, moving)}
+    {close_up(run.design, :entry, 650, moving, phases.badges(film, projector, :entry))}
+    {close_up(run.design, :exit, 920, moving, phases.badges(film, projector, :exit))}
+    <g transform="translate(650 380)"><rect class="panel" width="250" height="296"/>{phases.lamps(film, projector)}</g>
     <g transform="translate(920 380)"><rect class="panel" width="250" height="296"/>{dial.draw(run.design, film, projector)}</g>
+    <rect class="panel" x="30" y="696" width="1140" height="144"/>
+    <g transform="translate(50 696)">{phases.strip(run, film, projector)}</g>
     </svg>
 
     """
 }
 
-fn close_up(design: Design, side: Side, x: Int, moving: Html) -> Html {
+fn close_up(design: Design, side: Side, x: Int, moving: Html, badges: [Html]) -> Html {
   """
     <g transform="translate({x} 76)">
     <rect class="panel" width="250" height="284"/>
     <svg y="34" width="250" height="250" viewBox="{works.close_view(design, side)}">{moving}</svg>
-    <text class="heading" x="12" y="23">The {side.name} face</text>
+    <text class="heading" x="12" y="23">The {side.name} face</text>{badges}
     </g>
     """
 }

@@ -1,12 +1,20 @@
 // Puts a run into words.
 import ./beats { Limp }
 import ./design { Side }
+import ./film { Film }
 import ./run { Run, seconds }
 import ./tally { Micros, Release }
 import ./tilt { Advice }
 
-pub fn write(run: Run, advice: Advice?) -> Text {
-  [outcome(run), beat_times(run), tilt_words(run, advice), count(run), skip_log(run)]
+pub fn write(run: Run, advice: Advice?, film: Film) -> Text {
+  [
+    outcome(run),
+    beat_times(run),
+    tilt_words(run, advice),
+    count(run),
+    phase_list(film),
+    skip_log(run),
+  ]
     .filter(part => not part.is_empty())
     .join("\n")
 }
@@ -99,6 +107,17 @@ fn count(run: Run) -> Text {
     + row("teeth released", "{released}, so the hand is at mark {released % marks} of {marks}")
     + row("teeth skipped", "{run.ledger.skips().size}")
     + row("deepest sink", sink)
+}
+
+fn phase_list(film: Film) -> Text {
+  var text = "Phases in the SVG\n"
+  for at, span in film.spans {
+    length = (F64(film.span_end(at) - span.start) / 1000.0).to_fixed(1)
+    place = if span.side is some(side) { " on the {side} face" } else { "" }
+    text += row(time(span.start), "{length.pad_start(7)} ms  {span.phase.label}{place}")
+  }
+
+  text
 }
 
 // A short tooth makes others skip by leaving early, so each line also names the tooth before.

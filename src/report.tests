@@ -1,6 +1,10 @@
 import ./design
 
-fn report_on(json: Str) -> Text { write(run.simulate(design.parse(json)), none) }
+fn report_of(outcome: Run) -> Text {
+  write(outcome, none, film.shoot(outcome, film.choose_window(outcome, 1_000_000, 1_000_000)))
+}
+
+fn report_on(json: Str) -> Text { report_of(run.simulate(design.parse(json))) }
 
 test "a healthy clock's report" {
   expect report_on(`{}`) == """
@@ -16,6 +20,13 @@ test "a healthy clock's report" {
       teeth released     240, so the hand is at mark 0 of 60
       teeth skipped      0
       deepest sink       0.00009 mm (the tolerance is 0.01 mm)
+
+    Phases in the SVG
+      1.000 s              427.5 ms  locked on the exit face
+      1.427 s                4.3 ms  dropping free
+      1.432 s              213.3 ms  pushing on the exit face
+      1.645 s               22.7 ms  dropping free
+      1.668 s              332.3 ms  locked on the entry face
 
     """
 }
@@ -33,7 +44,7 @@ test "the log has a line for every skip" {
   worn = `{"wheel": {"worn": [{"tooth": 7, "shorter_mm": 1}]}}`
   shallow = `{"catch": {"entry": {"depth_degrees": -1}, "exit": {"depth_degrees": -1}}}`
   outcome = run.simulate(design.parse(each(worn, shallow)))
-  lines = write(outcome, none).lines().filter(line => line.contains(" passed the "))
+  lines = report_of(outcome).lines().filter(line => line.contains(" passed the "))
   expect lines.size == outcome.ledger.skips().size > 0
   for at, skip in outcome.ledger.skips() {
     expect lines[at].starts_with("  {time(skip.time)}")

@@ -19,4 +19,12 @@ svg { font-family: Georgia, "DejaVu Serif", serif; fill: #2b2620 }
 .dial { fill: #fff; stroke: #cfa23c; stroke-width: 3 }
 .mark { stroke: #2b2620 }
 .needle { fill: #1f3f77 }
+.locked { fill: #4d5f8f }
+.pushing { fill: #2e8257 }
+.dropping { fill: #d1690f }
+.lamp { font-size: 21px; text-anchor: middle }
+.lit { fill: #fff }
+.unlit { fill: #8b8270 }
+.skip { fill: #b01e1e }
+.playhead { stroke: #2b2620; stroke-width: 3 }
 </style>

@@ -5,7 +5,7 @@ import ./animation { Projector, number }
 import ./design { Design, Side }
 import ./film { Film }
 import ./outline { Outline, at_bearing }
-import ./parts { Parts }
+import ./parts { Parts, root_bearing }
 
 // The parts have no stroke, which would make them seem to overlap where they only touch.
 pub fn draw(design: Design, film: Film, projector: Projector) -> Html {
@@ -61,8 +61,7 @@ fn wheel(design: Design, shapes: Parts) -> Html {
   size = min(band * 0.6, design.pitch() * middle * 0.5)
   for index, tooth in shapes.teeth {
     is_worn = design.wheel.worn.any(wear => wear.tooth == index + 1)
-    (center, _) = tooth.circle()
-    bearing = center.x.atan2(-center.y).to_degrees()
+    bearing = root_bearing(design, index).to_degrees()
     teeth.push(polygon(if is_worn { "tooth worn" } else { "tooth" }, tooth))
     teeth.push("""
       <text class="engraved" font-size="{number(size)}" y="{number(size * 0.35 - middle)}" transform="rotate({number(bearing)})">{index + 1}</text>
