@@ -33,6 +33,7 @@ pub type Mechanism {
   pub readonly contacts: List<Contact>,
   inertia: Angles,
   last_step: F64 = 0.0,
+  phase: Phase = :dropping,
 
   // No corner moves further than this in a step, so none can reach an edge that isn't a contact.
   stride: F64,
@@ -123,11 +124,8 @@ pub fn Mechanism.advance(edit self) -> Step {
     pose = @pose + move
     contacts = contact.find(@parts, pose, @stride)
     if contact.sink(contacts) <= sink_limit(@design) {
-      step = Step {
-        phase: phase_of(response.pressed, response.speed),
-        pressed: response.pressed,
-        is_knock: @is_knock(response.speed),
-      }
+      @phase = phase_of(response.pressed, response.speed, @phase)
+      step = Step { phase: @phase, pressed: response.pressed, is_knock: @is_knock(response.speed) }
 
       @time += seconds
       @last_step = seconds
@@ -172,18 +170,21 @@ fn Mechanism.is_knock(self, new_speed: Angles) -> Bool {
   lost > @speed.anchor.abs() / 2.0 and lost > (0.2).to_radians() * tau / @design.period()
 }
 
-// A face that's within about 3 degrees of dead only holds the tooth.
-const least_pushing_slope = 0.05
+// A face that's within about 3 degrees of dead only holds the tooth. The slope wavers along each of
+// a face's flats, so it takes less to go on pushing than to start, or the label would flicker.
+fn least_pushing_slope(previous: Phase) -> F64 {
+  if previous == :pushing { 0.035 } else { 0.06 }
+}
 
 // A tooth is pushing if it presses the catch the way that the pendulum is going. One that's being
 // forced back is still locked.
-fn phase_of(pressed: [Contact], speed: Angles) -> Phase {
+fn phase_of(pressed: [Contact], speed: Angles, previous: Phase) -> Phase {
   claim (result == :dropping) == pressed.is_empty()
 
   if pressed.is_empty() { return :dropping }
   is_pushing = pressed.any(found => {
     reach = found.opening.anchor.hypot(found.sliding.anchor)
-    found.opening.anchor * speed.anchor.sign() > least_pushing_slope * reach
+    found.opening.anchor * speed.anchor.sign() > least_pushing_slope(previous) * reach
   })
 
   if is_pushing { :pushing } else { :locked }

@@ -18,6 +18,11 @@ test "each beat drops, locks, slips round the corner and pushes" {
   expect phases(Design {}, 4.0) == beat + beat + beat + beat + [:dropping, :locked]
 }
 
+test "the label doesn't flicker on a face that's nearly dead" {
+  seen = phases(with_faces(Face { recoil_degrees: F64(each(0..24)) / 4.0 }), 4.0)
+  expect seen.count(phase => phase == :locked) <= 5
+}
+
 test "a recoil face pushes the wheel back, and a dead one doesn't" {
   recoil_degrees = each(0.0, 20.0)
   var mechanism = Mechanism(with_faces(Face { recoil_degrees })), furthest = -9.0, recoil = 0.0
