@@ -57,7 +57,7 @@ pub fn starting_wheel(design: Design) -> F64 {
   release_angle(design, side, 0) - design.face(side).width_mm / design.wheel.radius_mm
 }
 
-// Turns the wheel back from `starting_wheel` as far as it takes to make room for the catch.
+// The wheel starts at rest against the catch, as it would be while someone holds the pendulum.
 pub fn Mechanism.new(design: Design) -> Mechanism {
   require design.flaw() is none
 
@@ -65,25 +65,45 @@ pub fn Mechanism.new(design: Design) -> Mechanism {
 
   parts = Parts(design)
   stride = min(design.wheel.radius_mm / 2000.0, design.tooth.tip_mm / 2.0)
+  fitted = fit(design, parts) else fail Trouble.no_room
+  pose = take_up_slack(design, parts, fitted, stride) else fitted
+  contacts = contact.find(parts, pose, stride)
+  if not (contact.sink(contacts) <= sink_limit(design)) { fail Trouble.too_deep }
+
+  inertia = Angles {
+    wheel: design.wheel.inertia_grams * design.wheel.radius_mm.powi(2),
+    anchor: design.pendulum.bob_grams * design.pendulum.length_mm.powi(2),
+  }
+
+  speed = Angles { wheel: 0.0, anchor: 0.0 }
+  Mechanism { design, parts, time: 0.0, pose, speed, contacts, inertia, stride }
+}
+
+// Turns the wheel back from `starting_wheel` as far as it takes to make room for the catch.
+fn fit(design: Design, parts: Parts) -> Angles? {
   for backed in 1..200 {
     pose = Angles {
       wheel: starting_wheel(design) - design.pitch() * F64(backed) / 200.0,
       anchor: starting_anchor(design),
     }
 
-    contacts = contact.find(parts, pose, stride)
-    if contact.is_clear(parts, pose) and contact.sink(contacts) <= sink_limit(design) {
-      inertia = Angles {
-        wheel: design.wheel.inertia_grams * design.wheel.radius_mm.powi(2),
-        anchor: design.pendulum.bob_grams * design.pendulum.length_mm.powi(2),
-      }
-
-      speed = Angles { wheel: 0.0, anchor: 0.0 }
-      return Mechanism { design, parts, time: 0.0, pose, speed, contacts, inertia, stride }
-    }
+    if contact.is_clear(parts, pose) { return pose }
   }
 
-  fail Trouble.no_room
+  none
+}
+
+// Turns the wheel on until it touches the catch. Returns none if the catch is out of its way.
+fn take_up_slack(design: Design, parts: Parts, from: Angles, stride: F64) -> Angles? {
+  var pose = from
+  while pose.wheel < from.wheel + design.pitch() {
+    ahead = contact.find(parts, pose, stride).filter(found => found.opening.wheel < 0.0)
+    room = ahead.map(found => found.gap).min() else stride
+    if room < stride * 1e-4 { return pose }
+    pose.wheel += room / parts.radius
+  }
+
+  none
 }
 
 // The pendulum's angle from straight down.

@@ -14,8 +14,8 @@ fn phases(design: Design, seconds: F64) -> List<Phase> {
 // The wheel starts from rest at the locking corner, so it falls for a moment before it catches up
 // with the slanted end.
 test "each beat drops, locks, slips round the corner and pushes" {
-  beat: List<Phase> = [:dropping, :locked, :dropping, :pushing]
-  expect phases(Design {}, 4.0) == beat + beat + beat + beat + [:dropping, :locked]
+  beat: List<Phase> = [:locked, :dropping, :pushing, :dropping]
+  expect phases(Design {}, 4.0) == beat + beat + beat + beat + [:locked]
 }
 
 test "the label doesn't flicker on a face that's nearly dead" {
@@ -118,4 +118,15 @@ test "whatever the faces, no tooth sinks in and no energy comes from nowhere" (
   }
 
   mechanism.check_physics(2.0)
+}
+
+// With any slack, a slow wheel could miss the face as it left, and be blamed for a skip.
+test "the wheel starts out resting on a face" {
+  clock = Design {
+    ..with_faces(Face { recoil_degrees: each(0.0, 20.0) }),
+    pendulum: Pendulum { start_degrees: each(0.0, 0.5, 3.0) },
+  }
+
+  var mechanism = Mechanism(clock.with_tilt(each(0.0, 4.0)))
+  expect mechanism.advance().pressed.any(found => found.tooth == 0)
 }

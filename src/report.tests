@@ -9,7 +9,7 @@ fn report_on(json: Str) -> Text { report_of(run.simulate(design.parse(json))) }
 test "a healthy clock's report" {
   expect report_on(`{}`) == """
     The clock ticks evenly.
-    Its swing has settled at 3.14° each way after 240.050 s.
+    Its swing has settled at 3.14° each way after 240.048 s.
 
     The last 60 beats
       on the entry face  1.0012 s
@@ -22,11 +22,11 @@ test "a healthy clock's report" {
       deepest sink       0.00009 mm (the tolerance is 0.01 mm)
 
     Phases in the SVG
-      1.000 s              427.5 ms  locked on the exit face
-      1.427 s                4.3 ms  dropping free
-      1.432 s              213.3 ms  pushing on the exit face
+      1.000 s              427.8 ms  locked on the exit face
+      1.428 s                4.6 ms  dropping free
+      1.432 s              212.4 ms  pushing on the exit face
       1.645 s               22.7 ms  dropping free
-      1.668 s              332.3 ms  locked on the entry face
+      1.668 s              332.5 ms  locked on the entry face
 
     """
 }

@@ -95,11 +95,19 @@ fn Watch.new(design: Design) -> Watch {
     anchor: stray / mechanism.parts.anchor_radius,
   }
 
-  Watch {
-    tally: Tally(design, starting_wheel(design)),
-    track: Track(mechanism.pose, allowance),
-    mechanism,
-  }
+  // Teeth that a recoil face has pushed back under the other face were released already.
+  furthest = max(starting_wheel(design), mechanism.pose.wheel)
+  var tally = Tally(design, furthest)
+
+  // The tooth that starts on a face was held, even if the face leaves faster than it can follow.
+  tally.observe(design, Sight {
+    time: 0,
+    wheel: furthest,
+    anchor_speed: 0.0,
+    pressed: mechanism.contacts,
+  })
+
+  Watch { tally, track: Track(mechanism.pose, allowance), mechanism }
 }
 
 // A wheel that's held gives the pendulum nothing, so a swing that's too short only gets shorter.

@@ -59,3 +59,13 @@ test "a wheel that the faces never reach runs away, and every tooth is logged" {
   expect run.verdict() == :skips and run.ending == :ran_away
   expect run.ledger.skips().size == 60 and run.ticks.is_empty()
 }
+
+test "the first tooth is no skip, even if the wheel is too slow to follow the face out" {
+  clock = Design {
+    ..with_faces(Face { recoil_degrees: 40.0 }),
+    wheel: Wheel { inertia_grams: 15_000.0 },
+  }
+
+  first = simulate(clock).ledger.releases[0]
+  expect first.tooth == 1 and not first.is_skip
+}

@@ -104,7 +104,7 @@ pub fn Tally.observe(edit self, design: Design, sight: Sight) {
     if is_pressed and not gate.is_held {
       gate.is_held = true
 
-      // The first landing only takes up the slack that the wheel was placed with.
+      // The first tooth starts out on its face, so it makes no sound.
       if not @ledger.releases.is_empty() { @ticks.push(Tick { time: sight.time, side: gate.side }) }
     }
 
