@@ -51,6 +51,9 @@ pub fn find(parts: Parts, pose: Angles, reach: F64) -> List<Contact> {
 
 // How far the deepest corner has sunk into the other part, in millimeters.
 pub fn sink(contacts: [Contact]) -> F64 {
+  claim result >= 0.0
+  claim every contact in contacts { not (contact.gap < -result) }
+
   var deepest = 0.0
   for contact in contacts {
     if contact.gap < -deepest { deepest = -contact.gap }

@@ -41,6 +41,11 @@ pub type Mechanism {
   claim identical(@contacts, contact.find(@parts, @pose, @stride))
   claim contact.sink(@contacts) <= sink_limit(@design)
 
+// Whatever the limit is, no corner is further into the other part than the student was told.
+pub proof fn stays_within_tolerance(mechanism: Mechanism) {
+  claim every found in mechanism.contacts { not (found.gap < -mechanism.design.tolerance_mm) }
+}
+
 // What happened in one step. A knock is a blow that takes most of the pendulum's speed.
 pub data Step { phase: Phase, pressed: List<Contact>, is_knock: Bool }
 

@@ -49,6 +49,8 @@ pub fn seconds(time: Micros) -> F64 { F64(time) / 1e6 }
 pub fn simulate(design: Design) -> Run {
   require design.flaw() is none
 
+  claim if succeeds { identical(result.design, design) }
+
   var watch = Watch(design)
   var previous = watch.run_round()
   rounds = 3 + (3.0 * design.pendulum.quality).to_int_clamped() / design.wheel.teeth

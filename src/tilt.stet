@@ -54,6 +54,8 @@ pub fn suggest(original: Run) -> Advice? {
 
 // Returns none if the clock can't be run at that tilt, which is then no tilt to suggest.
 fn rerun(design: Design, degrees: Offset) -> Run? {
+  claim if result is some(again) { identical(again.design, design.with_tilt(degrees)) }
+
   run.simulate(design.with_tilt(degrees)) catch _ { none }
 }
 
