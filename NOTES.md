@@ -13,3 +13,25 @@
 4. A tilt is suggested only if running the clock again with it gives more even beats.
 5. A clock that stops or skips is never said to tick evenly.
 6. The pendulum never has more energy than its start and the driving force gave it.
+
+## Other rules
+- A tooth is released when the front of its tip passes the end of a face. It's counted once, and the
+  hand doesn't go back when the wheel recoils.
+- A tick is a tooth's first touch on a face, and a beat is the time from one tick to the next.
+- A limp is the difference between neighboring beats as a share of their sum, rounded up.
+- One skip anywhere in the run makes the verdict "skips", unless the clock also stops.
+- A clock has stopped when three periods of its pendulum pass with no release.
+- A wheel has run away when it makes a whole turn in one swing, and the run ends there.
+- A swing has settled when it has under 0.5% left to change. If it hasn't after about 3 Q periods, the
+  report says so, and the verdict is for the beats so far.
+- A tooth is pushing while it presses the catch the way the pendulum is going, on a slope of more than
+  about 3 degrees. Any other touch is locked, including recoil.
+- Any moment with no touch is dropping free, including the few milliseconds in which the wheel falls
+  from the locking corner onto the slanted end.
+- A tilt is looked for only if the beats are uneven, even in a clock that went on to skip or stop. It's
+  given in hundredths of a degree, and replaces the design's tilt.
+- The pendulum is let go from the right, with tooth 1 resting on the deeper face. If the catch can't fit
+  between the teeth there, the design is refused.
+- The SVG replaces any file of its name, except the design. It ends early if the run does, and a
+  `--from` past the run's end is refused.
+- A design with an unknown field is refused.
