@@ -18,7 +18,8 @@
 - A tooth is released when the front of its tip passes the end of a face. It's counted once, and the
   hand doesn't go back when the wheel recoils.
 - A tick is a tooth's first touch on a face, and a beat is the time from one tick to the next.
-- A limp is the difference between neighboring beats as a share of their sum, rounded up.
+- A limp is the difference between neighboring beats as a share of their sum, rounded up to a hundredth
+  of a percent. The average is of those rounded limps, and is rounded up too.
 - One skip anywhere in the run makes the verdict "skips", unless the clock also stops.
 - A clock has stopped when three periods of its pendulum pass with no release.
 - A wheel has run away when it makes a whole turn in one swing, and the run ends there.

@@ -8,7 +8,9 @@ pub data Beat { start: Micros, side: Side, length: Micros }
 pub fn between(ticks: [Tick]) -> List<Beat> {
   claim result.size == max(ticks.size - 1, 0)
   claim every at, beat in result {
-    beat.start == ticks[at].time and beat.start + beat.length == ticks[at + 1].time
+    beat.side == ticks[at].side
+      and beat.start == ticks[at].time
+      and beat.start + beat.length == ticks[at + 1].time
   }
 
   List.filled_by(max(ticks.size - 1, 0), at => Beat {
@@ -25,6 +27,36 @@ pub const even_limit = 100
 
 pub fn Limp.is_even(self) -> Bool { @worst <= even_limit }
 
+// Whether two beats differ by no more than `limit` hundredths of a percent of their sum.
+spec fn is_within(first: Int, second: Int, limit: Int) -> Bool {
+  10_000 * (second - first).abs() <= limit * (first + second)
+}
+
+pub spec fn are_within(beats: [Beat], limit: Int) -> Bool {
+  every at in 1..beats.size { is_within(beats[at - 1].length, beats[at].length, limit) }
+}
+
+// The least whole limit that two beats are within.
+spec fn least_limit(first: Int, second: Int) -> Int {
+  claim result >= 0
+  claim if first >= 0 and second >= 0 {
+    is_within(first, second, result) and (result == 0 or not is_within(first, second, result - 1))
+  }
+
+  if first + second <= 0 { return 0 }
+  (10_000 * (second - first).abs() + first + second - 1) / (first + second)
+}
+
+// The limps of the first `pairs` pairs of neighbors, added up.
+spec fn total_limp(beats: [Beat], pairs: Int) -> Int {
+  range_list(0, min(pairs, beats.size - 1))
+    .sum(at => least_limit(beats[at].length, beats[at + 1].length))
+}
+
+pub spec fn average_within(beats: [Beat], limit: Int) -> Bool {
+  total_limp(beats, beats.size - 1) <= limit * (beats.size - 1)
+}
+
 // Returns none if there aren't two beats to compare.
 pub fn limp(beats: [Beat]) -> Limp? {
   require every beat in beats { beat.length >= 0 }
@@ -37,9 +69,23 @@ pub fn limp(beats: [Beat]) -> Limp? {
     }
   }
 
+  // The worst is the least limit that every pair is within.
+  claim if result is some(found) {
+    found.worst >= 0
+      and are_within(beats, found.worst)
+      and (found.worst == 0 or not are_within(beats, found.worst - 1))
+  }
+
+  // The mean is the average over every pair, rounded up.
+  claim if result is some(found) {
+    average_within(beats, found.mean) and not average_within(beats, found.mean - 1)
+  }
+
   if beats.size < 2 { return none }
   var total = 0, worst = 0
   for at in 1..beats.size {
+    invariant total == total_limp(beats, at - 1)
+
     pair = pair_limp(beats[at - 1].length, beats[at].length)
     total += pair
     worst = max(worst, pair)
@@ -52,6 +98,7 @@ pub fn limp(beats: [Beat]) -> Limp? {
 fn pair_limp(first: Micros, second: Micros) -> Int {
   require first >= 0, second >= 0
 
+  claim result == least_limit(first, second)
   claim (result <= even_limit) == (100 * (second - first).abs() <= second + first)
 
   if first == second { 0 } else { (10_000 * (second - first).abs()).ceil_div(first + second) }

@@ -23,3 +23,8 @@ test "a limp of one percent is even, and any more isn't" {
   expect limp(at_times([0, 1_010_000, 2_000_000]))?.is_even() == true
   expect limp(at_times([0, 1_010_001, 2_000_000]))?.is_even() == false
 }
+
+test "a limp is rounded up, for each pair and then on average" {
+  expect limp(at_times([0, 1_000_000, 2_000_001, 3_000_002])) == Limp { mean: 1, worst: 1 }
+  expect limp(at_times([0, 0, 7, 14, 21])) == Limp { mean: 3334, worst: 10_000 }
+}

@@ -174,6 +174,13 @@ fn Watch.finish(self, ending: Ending, reach: Reach) -> Run {
 
 // The beats that the clock is judged by, which are those of the wheel's last turn.
 pub fn Run.last_beats(self) -> List<Beat> {
+  claim result.size == min(2 * @design.wheel.teeth, max(@ticks.size - 1, 0))
+  claim every at, beat in result {
+    beat.length
+      == @ticks[@ticks.size - result.size + at].time
+        - @ticks[@ticks.size - result.size + at - 1].time
+  }
+
   beats.between(@ticks.last_items(2 * @design.wheel.teeth + 1))
 }
 
@@ -192,6 +199,10 @@ pub fn Run.verdict(self) -> Verdict {
     == (@ending is :settled | :unsettled
       and every release in @ledger.releases { not release.is_skip })
   claim if result == :even { @limp() is some(limp) and limp.is_even() }
+  claim if result == :even {
+    @last_beats().size >= 2 and beats.are_within(@last_beats(), 100)
+  }
+
   claim if result == :limps and @limp() is some(limp) { not limp.is_even() }
 
   if @ending == :stopped { return :stops }

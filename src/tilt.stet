@@ -23,6 +23,20 @@ pub fn suggest(original: Run) -> Advice? {
       and advice.limp.worst < before.worst
   }
 
+  // The same, of the beats themselves. The original has a pair that's more uneven than any in the
+  // rerun, and its average is over a limit that the rerun's is within.
+  claim if result is some(advice) {
+    rerun(original.design, advice.degrees) is some(again)
+      and beats.are_within(again.last_beats(), advice.limp.worst)
+      and not beats.are_within(original.last_beats(), advice.limp.worst)
+  }
+
+  claim if result is some(advice) {
+    rerun(original.design, advice.degrees) is some(again)
+      and beats.average_within(again.last_beats(), advice.limp.mean)
+      and not beats.average_within(original.last_beats(), advice.limp.mean)
+  }
+
   before = try original.limp()
   if before.is_even() { return none }
 
