@@ -51,6 +51,28 @@ test "the suggested option gives just the limp that was promised" with scenarios
   })
 }
 
+// The entry face is on the left, so a clockwise turn lifts it. In the last two cases, the way to
+// turn isn't the sign of the new tilt.
+test "a student who turns the catch as the words say gets an even beat" with scenarios {
+  (tilt, entry_depth, exit_depth, advice) = each(
+    (0.0, 1.9, 1.3, "0.30° clockwise (--tilt 0.30)"),
+    (0.0, 1.3, 1.9, "0.30° counterclockwise (--tilt -0.30)"),
+    (0.9, 1.9, 1.3, "0.60° counterclockwise (--tilt 0.30)"),
+    (-0.9, 1.3, 1.9, "0.60° clockwise (--tilt -0.30)"),
+  )
+  faces = """
+    "entry": \{"depth_degrees": {entry_depth}}, "exit": \{"depth_degrees": {exit_depth}}
+    """
+  with_design("\{\"catch\": \{\"tilt_degrees\": {tilt}, {faces}}}", () => {
+    said = between(run_command("clock.json").stdout, "Suggestion: turn the catch ", ".\n")
+    expect said == advice
+
+    amount = said.cut_text("°").0.to_float() else panic("the turn is a number")
+    turned = if said.contains("° clockwise") { tilt + amount } else { tilt - amount }
+    expect run_command("clock.json --tilt {turned}").stdout.starts_with("The clock ticks evenly.")
+  })
+}
+
 test "the SVG shows the stretch and the speed that were asked for" with scenarios {
   with_design(`{}`, () => {
     expect run_command("").exit_code == 0

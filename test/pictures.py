@@ -82,6 +82,14 @@ def check(verdict, design, length):
         if len(group) == 2 and group[1].get("class") == "count"
     ]
 
+    # The report's "clockwise" has to be the picture's. SVG turns things clockwise for a positive angle.
+    pendulum = with_class(root, "pendulum")[0]
+    rod = float(re.fullmatch(r"rotate\((.*)\)", pendulum[1].get("transform"))[1])
+    assert Animation(pendulum).values == catch_angle.values, design
+    assert abs(-rod - design.get("catch", {}).get("tilt_degrees", 0)) < 1e-4, design
+    entry, exit = map(corners, with_class(catch, "pallet"))
+    assert max(x for x, _ in entry) < 0 < min(x for x, _ in exit), design
+
     def passed(time):
         """How many teeth's tips are past the faces' ends, from some arbitrary start."""
         total = 0
