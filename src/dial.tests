@@ -1,5 +1,3 @@
-import ./film { Window }
-
 test "the hand and its count step together, and the hand starts over after a turn" {
   outcome = run.simulate(Design {})
   window = Window { from: 58_000_000, to: 61_000_000 }
@@ -12,4 +10,16 @@ test "the hand and its count step together, and the hand starts over after a tur
   for at, line in counts {
     expect line.contains(">{58 + at}</text>") and line.contains(`opacity="1"`) == (at == 0)
   }
+}
+
+test "two teeth that are released at once move the hand by two" {
+  var ledger = tally.Tally(Design {}, 0.0).ledger
+  for time in [10, 20, 20, 30, 31] { ledger.record(time, :entry, 1, false) }
+  outcome = Run { ..run.simulate(Design { drive_newtons: 0.0 }), ledger }
+  expect readings(film.shoot(outcome, Window { from: 10, to: 30 })) == [
+    Reading { from: 10, until: 20, count: 1 },
+    Reading { from: 20, until: 20, count: 2 },
+    Reading { from: 20, until: 30, count: 3 },
+    Reading { from: 30, until: none, count: 4 },
+  ]
 }

@@ -1,6 +1,6 @@
 // Picks the stretch of a run to show, and gathers what happens in it.
 import ./run { Run, micros, seconds }
-import ./tally { Micros, Release }
+import ./tally { Ledger, Micros, Release, are_in_order }
 import ./track { Frame, Span, pose_at }
 
 pub data Window { from: Micros, to: Micros } where 0 <= from < to
@@ -13,7 +13,8 @@ pub data Film {
 }
 
 // The hand starts at a count, and moves on by one at each of these releases.
-pub data Hand { start: Int, moves: List<Release> }
+pub type Hand { pub readonly start: Int, pub readonly moves: List<Release> }
+  claim are_in_order(@moves)
 
 pub data PastTheEnd { end: Micros }
 
@@ -52,6 +53,7 @@ fn worst_beat(run: Run) -> Micros? {
 
 pub fn shoot(run: Run, window: Window) -> Film {
   claim result.window == window
+  claim every move in result.hand.moves { window.from < move.time <= window.to }
 
   // At every moment of the film, the hand has moved once for each tooth that's been released.
   claim every time in window.from..=window.to {
@@ -63,14 +65,14 @@ pub fn shoot(run: Run, window: Window) -> Film {
     window,
     frames: frames_in(run.track.frames, seconds(window.from), seconds(window.to)),
     spans: spans_in(run.track.spans, window),
-    hand: hand_in(run.ledger.releases, window),
+    hand: hand_in(run.ledger, window),
   }
 }
 
-fn hand_in(releases: [Release], window: Window) -> Hand {
+fn hand_in(ledger: Ledger, window: Window) -> Hand {
   Hand {
-    start: releases.count(release => release.time <= window.from),
-    moves: releases.filter(release => window.from < release.time <= window.to),
+    start: ledger.releases.count(release => release.time <= window.from),
+    moves: ledger.releases.filter(release => window.from < release.time <= window.to),
   }
 }
 

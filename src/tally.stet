@@ -12,11 +12,19 @@ pub data Release { time: Micros, side: Side, tooth: Int, swing: Int, was_held: B
 // The sound of a tooth landing on a face.
 pub data Tick { time: Micros, side: Side }
 
+pub spec fn are_in_order(releases: [Release]) -> Bool {
+  every i in 0..releases.size {
+    every j in 0..i { releases[j].time <= releases[i].time }
+  }
+}
+
 pub type Ledger {
   pub readonly releases: List<Release> = [],
   pub readonly swing: Int = 0,
   has_swing_released: Bool = false,
 }
+  claim are_in_order(@releases)
+
   // A tooth that its face never held is always a skip.
   claim every release in @releases { release.was_held or release.is_skip }
 
@@ -32,12 +40,15 @@ pub type Ledger {
 
 pub fn Ledger.turn_around(edit self) {
   claim @releases == old @releases
+  claim @swing == old @swing + 1
 
   @swing += 1
   @has_swing_released = false
 }
 
 pub fn Ledger.record(edit self, time: Micros, side: Side, tooth: Int, was_held: Bool) {
+  require (@releases.last()?.time else time) <= time
+
   spec is_second = any earlier in old @releases {
     earlier.swing == old @swing and not earlier.is_skip
   }
@@ -53,6 +64,8 @@ pub fn Ledger.record(edit self, time: Micros, side: Side, tooth: Int, was_held: 
         is_skip: is_second or not was_held,
       },
     ]
+
+  claim @swing == old @swing
 
   is_skip = @has_swing_released or not was_held
   @releases.push(Release { time, side, tooth, swing: @swing, was_held, is_skip })
