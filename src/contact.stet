@@ -10,6 +10,8 @@ pub Angles is vector
 
 pub fn Angles.dot(self, other: Angles) -> F64 { @wheel * other.wheel + @anchor * other.anchor }
 
+pub fn Angles.is_finite(self) -> Bool { @wheel.is_finite() and @anchor.is_finite() }
+
 // A corner of one part that's near an edge of the other. `opening` is how many millimeters the gap
 // grows for each radian that either part turns, and `sliding` is the same along the edge.
 pub data Contact {
@@ -26,6 +28,9 @@ pub data Contact {
 
 // Returns every contact whose gap is under `reach`.
 pub fn find(parts: Parts, pose: Angles, reach: F64) -> List<Contact> {
+  // Nothing is near a place that isn't a number, so such a pose would pass for a clear one.
+  require pose.is_finite(), reach >= 0.0
+
   placement = Placement(parts, pose)
   center = placement.to_anchor(Point.zero())
   var contacts = List<Contact>()
@@ -49,15 +54,15 @@ pub fn find(parts: Parts, pose: Angles, reach: F64) -> List<Contact> {
   contacts
 }
 
-// How far the deepest corner has sunk into the other part, in millimeters.
+// How far the deepest corner has sunk into the other part, in millimeters. If any gap isn't a
+// number, then nor is this, so that it's within no limit.
 pub fn sink(contacts: [Contact]) -> F64 {
-  claim result >= 0.0
-  claim every contact in contacts { not (contact.gap < -result) }
+  claim result.is_nan() == any contact in contacts { contact.gap.is_nan() }
+  claim result.is_nan() or result >= 0.0 and every contact in contacts { contact.gap >= -result }
+  claim result.is_nan() or result == 0.0 or any contact in contacts { contact.gap == -result }
 
   var deepest = 0.0
-  for contact in contacts {
-    if contact.gap < -deepest { deepest = -contact.gap }
-  }
+  for contact in contacts { deepest = max(deepest, -contact.gap) }
 
   deepest
 }

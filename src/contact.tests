@@ -45,3 +45,11 @@ test "a tooth that goes right through a thin pallet isn't clear" {
   pose = Angles { wheel: release_angle(design, :entry, 0) + 0.25 / 20.0, anchor: -0.05 }
   expect not is_clear(Parts(design), pose)
 }
+
+test "a gap that isn't a number is within no limit" {
+  touch = nearest(at_entry(1.45, -2.0))
+  var contacts: List<Contact> = [touch, Contact { ..touch, gap: -0.25 }]
+  expect sink(contacts) == 0.25
+  contacts.insert(each(0..=2), Contact { ..touch, gap: F64.nan() })
+  expect not (sink(contacts) <= F64.infinity())
+}

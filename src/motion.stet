@@ -38,12 +38,15 @@ pub type Mechanism {
   // No corner moves further than this in a step, so none can reach an edge that isn't a contact.
   stride: F64,
 }
+  claim identical(@parts, Parts(@design))
+  claim @pose.is_finite() and @stride >= 0.0
   claim identical(@contacts, contact.find(@parts, @pose, @stride))
   claim contact.sink(@contacts) <= sink_limit(@design)
 
 // Whatever the limit is, no corner is further into the other part than the student was told.
 pub proof fn stays_within_tolerance(mechanism: Mechanism) {
-  claim every found in mechanism.contacts { not (found.gap < -mechanism.design.tolerance_mm) }
+  claim contact.sink(mechanism.contacts) <= mechanism.design.tolerance_mm
+  claim every found in mechanism.contacts { found.gap >= -mechanism.design.tolerance_mm }
 }
 
 // What happened in one step. A knock is a blow that takes most of the pendulum's speed.

@@ -13,12 +13,15 @@ pub fn at_bearing(radius: F64, bearing: F64) -> Point {
 
 // A polygon that doesn't cross itself. Its corners go clockwise.
 pub type Outline { pub readonly corners: List<Point>, low: Point, high: Point }
+  // Nothing would ever be found to touch a corner that isn't a number.
+  claim every corner in @corners { corner.x.is_finite() and corner.y.is_finite() }
 
 // The distance is negative inside the outline, and grows fastest along `outward`, a unit vector.
 pub data Nearness { distance: F64, outward: Point }
 
 pub fn Outline.new(take corners: List<Point>) -> Outline {
   require corners.size >= 3
+  require every corner in corners { corner.x.is_finite() and corner.y.is_finite() }
 
   var low = corners[0], high = corners[0], area = 0.0
   for at, corner in corners {

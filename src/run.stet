@@ -50,6 +50,7 @@ pub fn simulate(design: Design) -> Run {
   require design.flaw() is none
 
   claim if succeeds { identical(result.design, design) }
+  claim if succeeds { result.deepest_sink <= design.tolerance_mm }
 
   var watch = Watch(design)
   var previous = watch.run_round()
@@ -86,6 +87,7 @@ type Watch {
   since_release: Reach = no_reach,
   breakdown: Ending? = none,
 }
+  claim @deepest_sink <= @mechanism.design.tolerance_mm
 
 // The simulation may use half of the tolerance. The track may stray by a fifth of it for each of
 // the two parts, which leaves a tenth for rounding in the picture.
@@ -145,6 +147,7 @@ fn Watch.step(edit self) {
   if @tally.ledger.releases.size > released { @since_release = no_reach }
   @since_release = @since_release.including(@mechanism.pose.anchor.to_degrees())
   if step.is_knock { @knocks.push(time) }
+  proof motion.stays_within_tolerance(@mechanism)
   @deepest_sink = max(@deepest_sink, contact.sink(@mechanism.contacts))
   @breakdown = breakdown(@mechanism.design, @tally.ledger, time)
 }

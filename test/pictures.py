@@ -15,16 +15,22 @@ def with_class(root, name):
     return [node for node in root.iter() if name in node.get("class", "").split()]
 
 
+def number(text):
+    value = float(text)
+    assert math.isfinite(value), text
+    return value
+
+
 def corners(polygon):
-    return [tuple(map(float, pair.split(","))) for pair in polygon.get("points").split()]
+    return [tuple(map(number, pair.split(","))) for pair in polygon.get("points").split()]
 
 
 class Animation:
     """The first child of a group, read as a browser would play it."""
 
     def __init__(self, group):
-        self.times = [float(time) for time in group[0].get("keyTimes").split(";")]
-        self.values = [float(value) for value in group[0].get("values").split(";")]
+        self.times = [number(time) for time in group[0].get("keyTimes").split(";")]
+        self.values = [number(value) for value in group[0].get("values").split(";")]
         self.jumps = group[0].get("calcMode") == "discrete"
         assert len(self.times) == len(self.values) and self.times == sorted(self.times)
         assert self.times[0] == 0 and (self.times[-1] <= 1 if self.jumps else self.times[-1] == 1)
@@ -71,7 +77,7 @@ def check(verdict, design, length):
     root = tree.parse("clock.svg").getroot()
     wheel, catch = with_class(root, "wheel")[0], with_class(root, "catch")[0]
     mount = next(group for group in root.iter(SVG + "g") if catch in list(group))
-    pivot = float(re.fullmatch(r"translate\(0 (.*)\)", mount.get("transform"))[1])
+    pivot = number(re.fullmatch(r"translate\(0 (.*)\)", mount.get("transform"))[1])
     teeth = [corners(polygon) for polygon in wheel.iter(SVG + "polygon")]
     pieces = [corners(polygon) for polygon in catch.iter(SVG + "polygon")]
     wheel_angle, catch_angle = Animation(wheel), Animation(catch)
