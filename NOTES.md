@@ -35,4 +35,6 @@
   between the teeth there, the design is refused.
 - The SVG replaces any file of its name, except the design. It ends early if the run does, and a
   `--from` past the run's end is refused.
+- A design is refused if its entry face has so much lift for its width that the flat end would cut
+  through the pallet's back. With the default wheel, 10 degrees of lift needs a width of 0.31 mm.
 - A design with an unknown field is refused.

@@ -84,6 +84,7 @@ pub table Flaw   | message: LogLine {
   teeth_overlap  | "the teeth are so wide that they overlap"
   face_too_wide  | "a face must be narrower than the distance from one tooth to the next"
   out_of_reach   | "the faces are too wide for the catch's arms to reach between the teeth"
+  too_slender    | "the entry face has too much lift for its width: its end would cut through its back"
   no_such_tooth  | "a worn tooth's number must be from 1 to the number of teeth"
   worn_twice     | "a worn tooth is listed twice"
   worn_away      | "a tooth can't be worn by its whole height"
@@ -108,6 +109,7 @@ pub fn Design.flaw(self) -> Flaw? {
   if @tooth.root_mm > @pitch() * @rim_mm() { return :teeth_overlap }
   if widest >= spacing { return :face_too_wide }
   if @arm_mm() - widest / 2.0 <= @pivot_mm() - @rim_mm() { return :out_of_reach }
+  if @is_entry_too_slender() { return :too_slender }
   for wear in @wheel.worn {
     if not (1 <= wear.tooth <= @wheel.teeth) { return :no_such_tooth }
     if @wheel.worn.count(other => other.tooth == wear.tooth) > 1 { return :worn_twice }
@@ -115,6 +117,14 @@ pub fn Design.flaw(self) -> Flaw? {
   }
 
   none
+}
+
+// The slanted end is flat, and the entry pallet's back curves round the pivot on the inside of it.
+// If the flat comes nearer to the pivot than the back does, the outline crosses itself. The exit
+// pallet's back is on the outside, so it's safe.
+fn Design.is_entry_too_slender(self) -> Bool {
+  half_width = @anchor.entry.width_mm / 2.0
+  (@arm_mm() + half_width) * @anchor.entry.lift_degrees.to_radians().cos() < @arm_mm() - half_width
 }
 
 pub fn Design.face(self, side: Side) -> Face {

@@ -29,6 +29,30 @@ test "parts that don't go together are refused" {
   expect Design { wheel: Wheel { teeth: 8 }, tooth: tall, anchor: stubby }.flaw() == :out_of_reach
 }
 
+test "an entry face whose end would cut through its back is refused" {
+  expect parse(`{"catch": {"entry": {"width_mm": 0.3, "lift_degrees": 10}}}`) fails Flaw.too_slender
+  expect parse(`{"catch": {"entry": {"width_mm": 0.31, "lift_degrees": 10}}}`) succeeds
+  expect parse(`{"catch": {"exit": {"width_mm": 0.05, "lift_degrees": 15}}}`) succeeds
+
+  // This one was let in, and its first tooth sank by six times the tolerance.
+  expect parse(sliver) fails Flaw.too_slender
+}
+
+const sliver = """
+  \{
+    "wheel": \{"teeth": 29, "radius_mm": 12.3588},
+    "tooth": \{"height_mm": 2.5802, "tip_mm": 0.1972, "root_mm": 1.1314, "lean_degrees": 31.6942},
+    "catch": \{
+      "span_teeth": 5.6969,
+      "tilt_degrees": -0.0437,
+      "entry": \{"width_mm": 0.2018, "depth_degrees": -0.0875, "lift_degrees": 15, "recoil_degrees": 21.352},
+      "exit": \{"depth_degrees": -0.5455}
+    },
+    "pendulum": \{"start_degrees": 0.638},
+    "tolerance_mm": 0.0042
+  }
+  """
+
 test "wear has to be on a tooth, and leave some of it" {
   expect parse(`{"wheel": {"worn": [{"tooth": 0, "shorter_mm": 1}]}}`) fails Flaw.no_such_tooth
   expect parse(`{"wheel": {"worn": [{"tooth": 31, "shorter_mm": 1}]}}`) fails Flaw.no_such_tooth

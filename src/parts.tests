@@ -1,5 +1,7 @@
+import random
 import ./design { Anchor, Face, Wear, Wheel }
 import ./outline { turn }
+import ./samples { any_design }
 
 fn Parts.pallet(self, side: Side) -> Outline {
   piece = @pieces.first_where(found => found.side == side and found.kind == :pallet)
@@ -41,4 +43,23 @@ test "recoil thickens a pallet toward the teeth that come to it" {
   expect parts.pallet(:entry).corners.any(corner => corner.length() > 22.0)
   expect parts.pallet(:exit).corners.all(corner => corner.length() < 20.701)
   expect parts.pallet(:exit).corners.any(corner => corner.length() < 18.0)
+}
+
+fn crosses_itself(shape: Outline) -> Bool {
+  corners = shape.corners
+  for at, start in corners {
+    if shape.is_crossed_by(start, corners[(at + 1) % corners.size]) { return true }
+  }
+
+  false
+}
+
+// Beyond a crossing an outline is inside out, and would pull a tooth in.
+test "no outline of any design crosses itself" (seed: u32) {
+  var rng = random.new(seed)
+  for _ in 0..10 {
+    parts = Parts(any_design(edit rng))
+    expect not parts.pieces.any(piece => crosses_itself(piece.outline))
+    expect not parts.teeth.any(tooth => crosses_itself(tooth))
+  }
 }
