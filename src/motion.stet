@@ -132,9 +132,15 @@ pub fn Mechanism.advance(edit self) -> Step {
     share = (0.5).powi(halvings)
     seconds = longest * share
 
-    // A speed belongs to the middle of its step. Otherwise, steps of changing length would drain as
-    // much from the pendulum as the air does.
-    free_speed = @speed + acceleration * ((@last_step + seconds) / 2.0)
+    // The pendulum's speed belongs to the middle of its step. Otherwise, steps of changing length
+    // would drain as much from it as the air does. The wheel's mustn't: one that has just been let
+    // go would be paid for half of the long step in which it was held, and a light one would fly
+    // off.
+    free_speed = @speed + Angles {
+      wheel: acceleration.wheel * seconds,
+      anchor: acceleration.anchor * ((@last_step + seconds) / 2.0),
+    }
+
     response = Collision {
       contacts: obstacles,
       free_speed,
@@ -158,7 +164,7 @@ pub fn Mechanism.advance(edit self) -> Step {
       @time += seconds
       @last_step = seconds
       @pose = pose
-      @speed = response.speed
+      @speed = @pay_for(relief * share, acceleration, response.speed)
       @contacts = contacts
       return step
     }
@@ -184,6 +190,18 @@ fn Mechanism.relief(self) -> Angles {
   } else {
     Angles { wheel: 0.0, anchor: 0.0 }
   }
+}
+
+// Relief may wind the drive back or lift the bob. This slows both parts by as much energy as that
+// takes, or a strong drive could keep a light pendulum going without turning the wheel.
+fn Mechanism.pay_for(self, relief: Angles, acceleration: Angles, speed: Angles) -> Angles {
+  cost = -@weighted_dot(acceleration, relief)
+  if cost <= 0.0 { return speed }
+  speed * max(0.0, 1.0 - cost / (@weighted_dot(speed, speed) / 2.0)).sqrt()
+}
+
+fn Mechanism.weighted_dot(self, a: Angles, b: Angles) -> F64 {
+  @inertia.wheel * a.wheel * b.wheel + @inertia.anchor * a.anchor * b.anchor
 }
 
 // The most that this move shifts a point of the catch against a point of the wheel.

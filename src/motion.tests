@@ -1,5 +1,7 @@
-import ./design { Anchor, Face, Pendulum }
+import random
+import ./design { Anchor, Face, Pendulum, Tooth, Wheel }
 import ./overlap { deepest_overlap }
+import ./samples { any_design, likely_design }
 
 fn with_faces(face: Face) -> Design { Design { anchor: Anchor { entry: face, exit: face } } }
 
@@ -62,10 +64,12 @@ test "the plain measure sees an overlap" {
   expect deepest_overlap(Parts(Design {}), wheel, (-2.0).to_radians()).is_near(0.1, 0.005)
 }
 
-// In microjoules.
+// In microjoules. The pendulum's speed belongs to the middle of the last step, so its height is
+// taken there too.
 fn Mechanism.energy(self) -> F64 {
   bob = @design.pendulum
-  height = bob.length_mm * (1.0 - @swing().cos())
+  swing = @swing() - @speed.anchor * @last_step / 2.0
+  height = 2.0 * bob.length_mm * (swing / 2.0).sin().powi(2)
   bob_speed = bob.length_mm * @speed.anchor
   tip_speed = @design.wheel.radius_mm * @speed.wheel
   moving =
@@ -73,14 +77,23 @@ fn Mechanism.energy(self) -> F64 {
   (moving + bob.bob_grams * 9806.65 * height) / 1000.0
 }
 
-fn Mechanism.check_physics(edit self, seconds: F64) {
-  (start_energy, start_wheel) = (@energy(), @pose.wheel)
-  var steps = 0
-  while @time < seconds and @pose.wheel < start_wheel + tau {
+// Goes on for so many seconds, or until the wheel has made a turn. The energy is checked at every
+// step, and the overlap at one in `spacing` and whenever the sink has doubled.
+fn Mechanism.check_physics(edit self, seconds: F64, spacing: Int = 32) {
+  (end, start_energy, start_wheel) = (@time + seconds, @energy(), @pose.wheel)
+  var steps = 0, deepest = @design.tolerance_mm / 100.0
+  while @time < end and @pose.wheel < start_wheel + tau {
+    before = @pose.wheel
     _ = @advance()
-    work = @design.drive_newtons * (@pose.wheel - start_wheel) * @design.wheel.radius_mm * 1000.0
-    expect @energy() <= (start_energy + work) + 0.01 * (start_energy + work.abs()) + 0.001
-    if steps % 32 == 0 {
+
+    // The energy is from within the step, so a wheel that's recoiling is taken at the step's start.
+    turned = max(before, @pose.wheel) - start_wheel
+    work = @design.drive_newtons * turned * @design.wheel.radius_mm * 1000.0
+    expect @energy() <= (start_energy + work) + 0.001 * (start_energy + work.abs()) + 1e-6
+
+    sink = contact.sink(@contacts)
+    if steps % spacing == 0 or sink > 2.0 * deepest {
+      deepest = max(deepest, sink)
       expect deepest_overlap(@parts, @pose.wheel, @pose.anchor) <= @design.tolerance_mm / 2.0
     }
 
@@ -118,6 +131,72 @@ test "whatever the faces, no tooth sinks in and no energy comes from nowhere" (
   }
 
   mechanism.check_physics(2.0)
+}
+
+// Draws designs until one has room for its catch.
+fn start_one(seed: u32, is_likely: Bool) -> Mechanism {
+  var rng = random.new(seed)
+  loop {
+    design = if is_likely { likely_design(edit rng) } else { any_design(edit rng) }
+    return Mechanism(design) catch e {
+      expect e == Trouble.no_room
+      continue
+    }
+  }
+}
+
+test "whatever the design, no tooth sinks in and no energy comes from nowhere" (seed: u32) {
+  set_time_limit(120s)
+  var mechanism = start_one(seed, is_likely: false)
+  mechanism.check_physics(3.0 * mechanism.design.period(), spacing: 256)
+}
+
+// The air soon takes enough to hide any gain, so the count of energy starts again at every period.
+test "nor do they in a clock that goes on for 150 periods" (seed: u32) {
+  set_time_limit(120s)
+  var mechanism = start_one(seed, is_likely: true)
+  for _ in 0..150 {
+    start_wheel = mechanism.pose.wheel
+    mechanism.check_physics(mechanism.design.period(), spacing: 997)
+    if mechanism.pose.wheel >= start_wheel + tau { break }
+  }
+}
+
+test "a light wheel that's let go has only the energy of its fall" {
+  var mechanism = Mechanism(Design {
+    wheel: Wheel { inertia_grams: 1.0 },
+    pendulum: Pendulum { length_mm: 20_000.0, bob_grams: 1.0 },
+    drive_newtons: 10.0,
+    friction: 0.0,
+  })
+
+  mechanism.check_physics(9.0)
+  expect mechanism.pose.wheel > starting_wheel(mechanism.design) + mechanism.design.pitch()
+}
+
+// The tooth sinks a little at each joint of the face, and relief used to wind the drive up for
+// free.
+test "a strong drive doesn't keep a light pendulum going without turning the wheel" {
+  var mechanism = Mechanism(Design {
+    wheel: Wheel { teeth: 44, radius_mm: 8.0, inertia_grams: 2.4 },
+    tooth: Tooth { height_mm: 0.45, tip_mm: 0.35, root_mm: 0.65, lean_degrees: 28.0 },
+    anchor: Anchor {
+      span_teeth: 5.86,
+      tilt_degrees: 6.13,
+      entry: Face { width_mm: 0.064, depth_degrees: -1.06, lift_degrees: 0.1 },
+      exit: Face { width_mm: 0.116, depth_degrees: -1.24, lift_degrees: 0.14 },
+    },
+    pendulum: Pendulum {
+      length_mm: 50.0,
+      bob_grams: each(1.0, 2.0, 4.06),
+      start_degrees: each(0.1, 0.16, 0.3),
+    },
+    drive_newtons: 10.0,
+    friction: 0.0,
+    tolerance_mm: 0.04,
+  })
+
+  mechanism.check_physics(15.0, spacing: 997)
 }
 
 // With any slack, a slow wheel could miss the face as it left, and be blamed for a skip.

@@ -9,12 +9,12 @@ fn report_on(json: Str) -> Text { report_of(run.simulate(design.parse(json))) }
 test "a healthy clock's report" {
   expect report_on(`{}`) == """
     The clock ticks evenly.
-    Its swing has settled at 3.14° each way after 240.048 s.
+    Its swing has settled at 3.14° each way after 240.050 s.
 
     The last 60 beats
-      on the entry face  1.0012 s
-      on the exit face   1.0003 s
-      limp               0.05% on average, 0.09% at worst (up to 1.00% is even)
+      on the entry face  1.0013 s
+      on the exit face   1.0002 s
+      limp               0.06% on average, 0.10% at worst (up to 1.00% is even)
 
     The whole run
       teeth released     240, so the hand is at mark 0 of 60
@@ -22,11 +22,11 @@ test "a healthy clock's report" {
       deepest sink       0.00009 mm (the tolerance is 0.01 mm)
 
     Phases in the SVG
-      1.000 s              427.8 ms  locked on the exit face
-      1.428 s                4.6 ms  dropping free
-      1.432 s              212.4 ms  pushing on the exit face
-      1.645 s               22.7 ms  dropping free
-      1.668 s              332.5 ms  locked on the entry face
+      1.000 s              427.6 ms  locked on the exit face
+      1.428 s                5.5 ms  dropping free
+      1.433 s              211.5 ms  pushing on the exit face
+      1.645 s               22.9 ms  dropping free
+      1.668 s              332.4 ms  locked on the entry face
 
     """
 }
