@@ -1,4 +1,9 @@
+import math { tau }
+import random
 import ./design { Anchor, Face, Pendulum, Wear, Wheel }
+import ./parts { Parts }
+import ./samples { likely_design }
+import ./tally { Release }
 
 fn with_faces(face: Face) -> Design { Design { anchor: Anchor { entry: face, exit: face } } }
 
@@ -68,4 +73,106 @@ test "the first tooth is no skip, even if the wheel is too slow to follow the fa
 
   first = simulate(clock).ledger.releases[0]
   expect first.tooth == 1 and not first.is_skip
+}
+
+// The wheel's angle as a tooth's tip passes the end of a face.
+data Passing { wheel: F64, side: Side, tooth: Int }
+
+// Those in the turn after `start`, in order. They're worked out from the outlines alone.
+fn passings(parts: Parts, start: F64) -> List<Passing> {
+  var found = List<Passing>()
+  pivot = parts.pivot.length()
+  for piece in parts.pieces.filter(each_piece => each_piece.kind == :pallet) {
+    end = piece.outline.corners.min_by(at => at.x.abs() / at.y) else panic("it has corners")
+    for index, tooth in parts.teeth {
+      tip = tooth.corners[2]
+      cosine =
+        (pivot * pivot + tip.length_squared() - end.length_squared()) / (2.0 * pivot * tip.length())
+      wheel = cosine.acos().copysign(end.x) - tip.x.atan2(-tip.y)
+      found.push(Passing {
+        wheel: start + (wheel - start).floor_mod(tau),
+        side: piece.side,
+        tooth: index + 1,
+      })
+    }
+  }
+
+  found.sorted_by(passing => passing.wheel)
+}
+
+data Log { releases: List<Release> = [], ticks: List<Tick> = [] }
+
+// A plain model of the tally, from the rules in NOTES.md. It watches a mechanism of its own.
+fn watch_plainly(design: Design, length: Micros) -> Log {
+  var mechanism = Mechanism(design), log = Log {}, swing = 0, direction = 0.0
+  var held = Set.of(mechanism.contacts.map(found => (found.side, (found.tooth else -1) + 1)))
+  turn = passings(mechanism.parts, max(starting_wheel(design), mechanism.pose.wheel))
+  while micros(mechanism.time) < length {
+    pressed = mechanism.advance().pressed
+    time = micros(mechanism.time)
+    if mechanism.speed.anchor * direction < 0.0 { swing += 1 }
+    if mechanism.speed.anchor != 0.0 { direction = mechanism.speed.anchor }
+
+    for found in pressed {
+      var next = log.releases.size
+      while turn[next % turn.size].side != found.side { next += 1 }
+      tooth = turn[next % turn.size].tooth
+      if found.tooth == tooth - 1 and not held.has((found.side, tooth)) {
+        held.add((found.side, tooth))
+        if not log.releases.is_empty() { log.ticks.push(Tick { time, side: found.side }) }
+      }
+    }
+
+    loop {
+      Passing { wheel, side, tooth } = turn[log.releases.size % turn.size]
+      if mechanism.pose.wheel < wheel + tau * F64(log.releases.size / turn.size) { break }
+      was_held = held.has((side, tooth))
+      is_second = log.releases.any(earlier => earlier.swing == swing and not earlier.is_skip)
+      log.releases.push(Release {
+        time,
+        side,
+        tooth,
+        swing,
+        was_held,
+        is_skip: is_second or not was_held,
+      })
+
+      held.retain(((face, _)) => face != side)
+    }
+  }
+
+  log
+}
+
+test "a whole run's releases, skips and ticks are those that a plain model sees" (seed: u32) {
+  set_time_limit(120s)
+  var rng = random.new(seed)
+  design = likely_design(edit rng)
+  run = simulate(design) catch e {
+    expect e == motion.Trouble.no_room
+    return
+  }
+
+  log = watch_plainly(design, run.length)
+  expect run.ledger.releases == log.releases
+  expect run.ticks == log.ticks
+
+  // Whatever the rules for a skip and a stop, an even clock lets one tooth go at every swing.
+  if run.verdict() == :even {
+    expect log.releases.size >= 2 * design.wheel.teeth
+    for at, release in log.releases { expect release.swing == at }
+    expect seconds(run.length - log.releases[log.releases.size - 1].time) < design.period()
+  }
+}
+
+// Otherwise the generated tests could pass on clocks that all stop at once.
+test "the likely designs have every verdict, and most run for over a minute" {
+  set_time_limit(120s)
+  var rng = random.new(0), runs = List<Run>()
+  for _ in 0..24 {
+    runs.push(simulate(likely_design(edit rng)) catch _ { continue })
+  }
+
+  expect Verdict.all.all(verdict => runs.any(run => run.verdict() == verdict))
+  expect runs.count(run => seconds(run.length) > 60.0) > 8
 }

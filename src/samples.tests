@@ -96,10 +96,11 @@ fn with_catch(edit rng: Rng, design: Design) -> Design {
     recoil_degrees,
   })
 
+  exit = faces[rng.below(2)]
   tilt_degrees = if rng.chance(0.5) { 0.0 } else { unit * linear(edit rng, -0.06, 0.06) }
   Design {
     ..design,
-    anchor: Anchor { ..design.anchor, tilt_degrees, entry: faces[0], exit: faces[1] },
+    anchor: Anchor { ..design.anchor, tilt_degrees, entry: faces[0], exit },
     pendulum: Pendulum {
       length_mm: scaled(edit rng, 50.0, 2e4),
       quality: scaled(edit rng, 10.0, 200.0),
