@@ -1,6 +1,9 @@
+import random
 import ./design
+import ./motion { Trouble }
 import ./overlap { deepest_overlap }
 import ./parts { Parts }
+import ./samples { likely_design }
 
 fn run_of(json: Str) -> Run { run.simulate(design.parse(json)) }
 
@@ -24,6 +27,19 @@ test "a window is kept within the run" {
   expect choose_window(short, short.length, none) fails PastTheEnd { end: short.length }
 }
 
+// Looks so many times from each frame of the default film to the next.
+fn check_sink(outcome: Run, looks: Int) {
+  frames = shoot(outcome, choose_window(outcome, none, none)).frames
+  shapes = Parts(outcome.design)
+  for at in 1..frames.size {
+    for look in 0..looks {
+      pose =
+        frames[at - 1].pose + (frames[at].pose - frames[at - 1].pose) * (F64(look) / F64(looks))
+      expect deepest_overlap(shapes, pose.wheel, pose.anchor) <= outcome.design.tolerance_mm
+    }
+  }
+}
+
 test "between its frames, the film keeps the teeth out of the catch" {
   set_time_limit(120s)
   outcome = run_of(
@@ -35,14 +51,18 @@ test "between its frames, the film keeps the teeth out of the catch" {
       `{"catch": {"exit": {"width_mm": 3}}}`,
     )
   )
-  frames = shoot(outcome, choose_window(outcome, none, none)).frames
-  shapes = Parts(outcome.design)
-  for at in 1..frames.size {
-    for quarter in 0..4 {
-      pose = frames[at - 1].pose + (frames[at].pose - frames[at - 1].pose) * (F64(quarter) / 4.0)
-      expect deepest_overlap(shapes, pose.wheel, pose.anchor) <= outcome.design.tolerance_mm
-    }
+  check_sink(outcome, looks: 4)
+}
+
+test "so does the default film of a clock of any size and shape" (seed: u32) {
+  set_time_limit(120s)
+  var rng = random.new(seed)
+  outcome = run.simulate(likely_design(edit rng)) catch e {
+    expect e == Trouble.no_room
+    return
   }
+
+  check_sink(outcome, looks: 2)
 }
 
 test "the hand and the wheel never part by a whole mark" {
