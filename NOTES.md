@@ -17,7 +17,9 @@
 ## Other rules
 - A tooth is released when the front of its tip passes the end of a face. It's counted once, and the
   hand doesn't go back when the wheel recoils.
-- A tick is a tooth's first touch on a face, and a beat is the time from one tick to the next.
+- Teeth pass a face in the order in which their tips reach it, so a stump may come after the next tooth.
+- A tick is a face's first touch on the tooth that's next to pass it, and a beat is the time from one
+  tick to the next.
 - A limp is the difference between neighboring beats as a share of their sum, rounded up to a hundredth
   of a percent. The average is of those rounded limps, and is rounded up too.
 - One skip anywhere in the run makes the verdict "skips", unless the clock also stops.

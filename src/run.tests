@@ -1,6 +1,6 @@
 import math { tau }
 import random
-import ./design { Anchor, Face, Pendulum, Wear, Wheel }
+import ./design { Anchor, Face, Pendulum, Tooth, Wear, Wheel }
 import ./parts { Parts }
 import ./samples { likely_design }
 import ./tally { Release }
@@ -83,7 +83,8 @@ fn passings(parts: Parts, start: F64) -> List<Passing> {
   var found = List<Passing>()
   pivot = parts.pivot.length()
   for piece in parts.pieces.filter(each_piece => each_piece.kind == :pallet) {
-    end = piece.outline.corners.min_by(at => at.x.abs() / at.y) else panic("it has corners")
+    // Teeth leave the entry pallet at its nearest to the pivot, and the exit at its furthest.
+    end = piece.outline.corners.max_by(at => piece.side.sign * at.length()) else panic("no corners")
     for index, tooth in parts.teeth {
       tip = tooth.corners[2]
       cosine =
@@ -163,6 +164,23 @@ test "a whole run's releases, skips and ticks are those that a plain model sees"
     for at, release in log.releases { expect release.swing == at }
     expect seconds(run.length - log.releases[log.releases.size - 1].time) < design.period()
   }
+}
+
+// The stump's tip is so far back that the next tooth's passes each face before it does.
+test "a broken tooth doesn't hold up the count, or get the next one blamed" {
+  face = Face { depth_degrees: 0.7, lift_degrees: 1.0 }
+  design = Design {
+    wheel: Wheel { teeth: 60, radius_mm: 40.0, worn: [Wear { tooth: 3, shorter_mm: 6.0 }] },
+    tooth: Tooth { height_mm: 7.0, lean_degrees: 35.0 },
+    anchor: Anchor { span_teeth: 14.5, entry: face, exit: face },
+    pendulum: Pendulum { start_degrees: 1.6, bob_grams: 1000.0 },
+  }
+
+  run = simulate(design)
+  expect run.ledger.releases == watch_plainly(design, run.length).releases
+  at_entry = run.ledger.releases.filter(release => release.side == :entry).first_items(5)
+  expect at_entry.map(release => (release.tooth, release.was_held))
+    == [(1, true), (2, true), (4, true), (3, false), (5, true)]
 }
 
 // Otherwise the generated tests could pass on clocks that all stop at once.

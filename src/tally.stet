@@ -78,18 +78,39 @@ pub fn Ledger.skips(self) -> List<Release> {
   @releases.filter(release => release.is_skip)
 }
 
-// The tooth that's to pass a face next. A tooth that recoils back under the face isn't awaited
-// again, so it's counted only once.
-type Gate { side: Side, passing: Int, opens_at: F64, is_held: Bool = false }
-
-fn Gate.new(design: Design, side: Side, passing: Int) -> Gate {
-  Gate { side, passing, opens_at: release_angle(design, side, passing) }
+// The teeth in the order in which they'll pass a face. That's the order of their numbers, unless
+// one is worn down so far that its neighbor's tip gets there first. A tooth that recoils back under
+// the face isn't awaited again, so it's counted only once.
+type Gate {
+  side: Side,
+  passings: Deque<Int>,
+  opens_at: F64,          // For the first of them.
+  is_held: Bool = false,  // Whether the face has touched that one.
 }
 
-fn first_gate(design: Design, side: Side, wheel: F64) -> Gate {
-  var passing = -design.wheel.teeth
-  while release_angle(design, side, passing) <= wheel { passing += 1 }
-  Gate(design, side, passing)
+fn Gate.new(design: Design, side: Side, wheel: F64) -> Gate {
+  coming = List.filled_by(design.wheel.teeth, index => {
+    var passing = index - design.wheel.teeth
+    while release_angle(design, side, passing) <= wheel { passing += design.wheel.teeth }
+    passing
+  })
+
+  var passings = Deque<Int>()
+  for passing in coming.sorted_by(each => release_angle(design, side, each)) {
+    passings.push_back(passing)
+  }
+
+  Gate { side, opens_at: release_angle(design, side, passings[0]), passings }
+}
+
+// The index of the tooth that's to pass next.
+fn Gate.awaited(self, design: Design) -> Int { @passings[0].floor_mod(design.wheel.teeth) }
+
+fn Gate.let_pass(edit self, design: Design) {
+  passed = @passings.pop_front() else panic("a wheel has teeth")
+  @passings.push_back(passed + design.wheel.teeth)
+  @opens_at = release_angle(design, @side, @passings[0])
+  @is_held = false
 }
 
 // Watches a running clock.
@@ -101,7 +122,7 @@ pub type Tally {
 }
 
 pub fn Tally.new(design: Design, wheel: F64) -> Tally {
-  Tally { gates: [first_gate(design, :entry, wheel), first_gate(design, :exit, wheel)] }
+  Tally { gates: [Gate(design, :entry, wheel), Gate(design, :exit, wheel)] }
 }
 
 // What the clock is doing at the end of a step.
@@ -112,7 +133,7 @@ pub fn Tally.observe(edit self, design: Design, sight: Sight) {
   if sight.anchor_speed != 0.0 { @direction = sight.anchor_speed.sign() }
 
   for edit gate in @gates {
-    index = gate.passing.floor_mod(design.wheel.teeth)
+    index = gate.awaited(design)
     is_pressed = sight.pressed.any(found => found.side == gate.side and found.tooth == index)
     if is_pressed and not gate.is_held {
       gate.is_held = true
@@ -122,9 +143,8 @@ pub fn Tally.observe(edit self, design: Design, sight: Sight) {
     }
 
     while sight.wheel >= gate.opens_at {
-      tooth = gate.passing.floor_mod(design.wheel.teeth) + 1
-      @ledger.record(sight.time, gate.side, tooth, gate.is_held)
-      gate = Gate(design, gate.side, gate.passing + 1)
+      @ledger.record(sight.time, gate.side, gate.awaited(design) + 1, gate.is_held)
+      gate.let_pass(design)
     }
   }
 }
