@@ -161,10 +161,10 @@ pub fn Mechanism.advance(edit self) -> Step {
       @phase = phase_of(response.pressed, response.speed, @phase)
       step = Step { phase: @phase, pressed: response.pressed, is_knock: @is_knock(response.speed) }
 
+      @speed = @pay_for(relief * share, acceleration, response.speed)
       @time += seconds
       @last_step = seconds
       @pose = pose
-      @speed = @pay_for(relief * share, acceleration, response.speed)
       @contacts = contacts
       return step
     }
