@@ -16,7 +16,8 @@
 
 ## Other rules
 - A tooth is released when the front of its tip passes the end of a face. It's counted once, and the
-  hand doesn't go back when the wheel recoils.
+  hand doesn't go back when the wheel recoils. It's timed to the microsecond at the end of the
+  simulation's step, so the hand may move up to a thousandth of a period after the tip has passed.
 - Teeth pass a face in the order in which their tips reach it, so a stump may come after the next tooth.
 - A tick is a face's first touch on the tooth that's next to pass it, and a beat is the time from one
   tick to the next.

@@ -41,7 +41,7 @@ nearly every field. The wheel turns clockwise, so the entry face is on the left.
 | `catch.entry`, `catch.exit` | | | The two faces, each with the next four fields |
 | `width_mm` | 1.4 | from 0.05 | Less than the distance between teeth |
 | `depth_degrees` | 1.3 | -15 to 15 | How far the catch turns from level before this face lets go |
-| `lift_degrees` | 2 | 0 to 15 | How much of the swing its slanted end takes |
+| `lift_degrees` | 2 | 0 to 15 | How much of the swing its slanted end takes. A narrow entry face can't have much |
 | `recoil_degrees` | 0 | 0 to 45 | The slope of its locking part. 0 is a deadbeat |
 | `pendulum.length_mm` | 994 | 50 to 20,000 | |
 | `pendulum.bob_grams` | 300 | 1 to 100,000 | |
@@ -54,20 +54,40 @@ nearly every field. The wheel turns clockwise, so the entry face is on the left.
 The parts are rigid and don't bounce, and the catch is fixed to the pendulum with no play.
 
 ## How far to trust it
+The proofs are about what a run recorded. None shows that the physics is right, or that a run ends.
+
 **Proved**
-- A tilt is suggested only if the same design, rerun with that tilt, has a smaller limp both on average
-  and at worst, and neither skips nor stops. Working out the size of a limp is only tested.
-- At every moment of the filmed stretch, the hand's count equals the number of releases recorded by
-  then. Noticing each release, and drawing the hand from that count, are only tested.
+- A tilt is suggested only if the same design, rerun with that tilt, neither skips nor stops, and has
+  a smaller limp both on average and at worst. Both numbers are proved from the times of the ticks in
+  the wheel's last turn, rounded as NOTES.md says. Noticing the ticks, finding a tilt that helps, and
+  printing it with the way to turn are only tested.
+- At every moment of the filmed stretch, the dial has just one reading, and that's the number of
+  releases recorded by then. Noticing each release, and turning the readings into the needle's angle
+  and the SVG's timings, are only tested.
 - A release is marked as a skip just when its face never held the tooth, or the same swing had already
   released one properly. Noticing the holds and the swings, and printing the log, are only tested.
 - A clock that was found to stop or skip is never said to tick evenly, and nor is one with two
-  neighboring beats in the wheel's last turn that differ by more than 1% of their sum.
+  neighboring beats in the wheel's last turn that differ by more than 1% of their sum. Judging that a
+  clock has stopped or that its swing has settled is only tested.
 
-**Checked at every step:** no corner that's found inside the other part is deeper than the tolerance.
-A step that breaks this is retried, and the program gives no answer if it can't be met. It's proved that
-no step avoids the check. Finding those corners is only tested, against a separate measure of overlap.
+**Checked as it runs.** It's proved that no step or release avoids these checks.
+- At the end of every step, no corner that's found inside the other part is deeper than the tolerance,
+  and every gap that's found is a number. A step that breaks this is retried, and the program gives no
+  answer if it can't be met. Finding those corners is only tested.
+- Every pose and corner is a finite number, and releases are recorded in order of time. The program
+  crashes if not.
 
-**Only tested:** the physics (against the textbook pendulum, the drive's work and generated faces), the
-phase labels, the judgment that a swing has settled or a clock has stopped, that a helpful tilt is
-found, and that the SVG keeps within the tolerance between its frames.
+**Only tested**
+- *Sinking* is measured separately from the simulation, at a sample of steps: for three periods on
+  designs from the whole of every range, and for 150 on well-proportioned clocks of many sizes and
+  shapes. It's also measured between the frames of those clocks' default films.
+- *The pendulum never has more energy than its start and the drive gave it.* Nothing checks this as the
+  program runs. The same tests check it at every step, counting the wheel's energy too. **They allow
+  0.1% more than the rule does,** and a millionth of a microjoule, because time moves in steps. The
+  most that was seen in 16,000 random designs is 0.06%.
+- *Releases, skips and ticks* are compared with a plain model's, over whole runs of well-proportioned
+  clocks. These have 16 to 120 teeth and a Q of up to 200.
+- *The saved SVG* is read back by test/pictures.py, which needs python3. It checks sinking, the hand,
+  the skips and the direction of the tilt, for twelve designs on four wheels, both in the first
+  seconds and in the default picture.
+- The phase labels, and the physics against the textbook pendulum and the drive's work.
