@@ -82,9 +82,9 @@ The proofs are about what a run recorded. None shows that the physics is right, 
   designs from the whole of every range, and for 150 on well-proportioned clocks of many sizes and
   shapes. It's also measured between the frames of those clocks' default films.
 - *The pendulum never has more energy than its start and the drive gave it.* Nothing checks this as the
-  program runs. The same tests check it at every step, counting the wheel's energy too. **They allow
-  0.1% more than the rule does,** and a millionth of a microjoule, because time moves in steps. The
-  most that was seen in 16,000 random designs is 0.06%.
+  program runs. The tests of three and of 150 periods check it at every step, counting the wheel's
+  energy too. **They allow 0.1% more than the rule does,** and a millionth of a microjoule, because
+  time moves in steps. The most that was seen, in up to 30 periods of 16,000 random designs, is 0.06%.
 - *Releases, skips and ticks* are compared with a plain model's, over whole runs of well-proportioned
   clocks. These have 16 to 120 teeth and a Q of up to 200.
 - *The saved SVG* is read back by test/pictures.py, which needs python3. It checks sinking, the hand,
