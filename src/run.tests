@@ -194,3 +194,15 @@ test "the likely designs have every verdict, and most run for over a minute" {
   expect Verdict.all.all(verdict => runs.any(run => run.verdict() == verdict))
   expect runs.count(run => seconds(run.length) > 60.0) > 8
 }
+
+// The wheel is so slow that a tip passes the entry face after the pendulum has turned around.
+test "a heavy wheel that lets one tooth go for each swing doesn't skip" {
+  run = simulate(Design {
+    wheel: Wheel { inertia_grams: 2400.0 },
+    pendulum: Pendulum { length_mm: 248.0 },
+  })
+
+  expect run.ledger.releases.all(release => release.was_held)
+  expect run.ledger.releases.size <= run.ledger.swing + 1
+  expect run.ledger.skips().is_empty() and run.verdict() == :limps
+}
