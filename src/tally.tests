@@ -64,3 +64,40 @@ test "however the wheel goes back and forth, each tooth is counted once at each 
   expect tally.ledger.releases.size
     == if stops.max() is some(furthest) { Int(furthest) + 1 } else { 0 }
 }
+
+// What becomes of the tooth that a swing lets go. A late one passes after the pendulum has turned
+// around. A missed one waits for a whole period. Two more teeth may slip by, just touching a face.
+data Escape { is_missed: Bool, passing: Passing }
+type Passing = in_time | late | with_two_more
+
+// The face and the tooth of the release with this number.
+fn nth_release(count: Int) -> (Side, Int) {
+  if count % 2 == 0 { (:entry, count / 2 % 30 + 1) } else { (:exit, (23 + count / 2) % 30 + 1) }
+}
+
+fn Tally.hold_next(edit self, anchor_speed: F64) {
+  (side, tooth) = nth_release(@ledger.releases.size)
+  @hold(side, tooth, anchor_speed)
+}
+
+test "the log has just the teeth by which the hand gains on the pendulum" (escapes: List<Escape>) {
+  var tally = fresh(), direction = 1.0, gained = List<Bool>()
+  for escape in escapes {
+    tally.hold_next(direction)
+    if escape.is_missed {
+      tally.hold_next(-direction)
+      tally.hold_next(direction)
+    }
+
+    teeth = if escape.passing == :with_two_more { 3 } else { 1 }
+    for tooth in 0..teeth {
+      tally.hold_next(if escape.passing == :late { -direction } else { direction })
+      tally.turn_to(F64(gained.size) + 0.1)
+      gained.push(tooth > 0)
+    }
+
+    direction = -direction
+  }
+
+  expect tally.ledger.releases.map(release => release.is_skip) == gained
+}
