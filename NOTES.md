@@ -19,6 +19,8 @@
   hand doesn't go back when the wheel recoils. It's timed to the microsecond at the end of the
   simulation's step, so the hand may move up to a thousandth of a period after the tip has passed.
 - Teeth pass a face in the order in which their tips reach it, so a stump may come after the next tooth.
+- A tooth that passes a face after the pendulum has turned around belongs to the swing that lifted that
+  face, if that swing released nothing else. So a slow wheel doesn't skip just by being late.
 - A tick is a face's first touch on the tooth that's next to pass it, and a beat is the time from one
   tick to the next.
 - A limp is the difference between neighboring beats as a share of their sum, rounded up to a hundredth

@@ -64,8 +64,9 @@ The proofs are about what a run recorded. None shows that the physics is right, 
 - At every moment of the filmed stretch, the dial has just one reading, and that's the number of
   releases recorded by then. Noticing each release, and turning the readings into the needle's angle
   and the SVG's timings, are only tested.
-- A release is marked as a skip just when its face never held the tooth, or the same swing had already
-  released one properly. Noticing the holds and the swings, and printing the log, are only tested.
+- A release is marked as a skip just when its face never held the tooth, or its swing had already
+  released one properly. A late tooth belongs to the swing before, as NOTES.md says. Noticing the holds,
+  the swings and which way a face is going, and printing the log, are only tested.
 - A clock that was found to stop or skip is never said to tick evenly, and nor is one with two
   neighboring beats in the wheel's last turn that differ by more than 1% of their sum. Judging that a
   clock has stopped or that its swing has settled is only tested.

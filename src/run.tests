@@ -128,12 +128,16 @@ fn watch_plainly(design: Design, length: Micros) -> Log {
       Passing { wheel, side, tooth } = turn[log.releases.size % turn.size]
       if mechanism.pose.wheel < wheel + tau * F64(log.releases.size / turn.size) { break }
       was_held = held.has((side, tooth))
-      is_second = log.releases.any(earlier => earlier.swing == swing and not earlier.is_skip)
+      is_returning = if side == :entry { direction < 0.0 } else { direction > 0.0 }
+      is_late =
+        is_returning and swing > 0 and log.releases.all(earlier => earlier.swing < swing - 1)
+      own = if is_late { swing - 1 } else { swing }
+      is_second = log.releases.any(earlier => earlier.swing == own and not earlier.is_skip)
       log.releases.push(Release {
         time,
         side,
         tooth,
-        swing,
+        swing: own,
         was_held,
         is_skip: is_second or not was_held,
       })
@@ -197,11 +201,13 @@ test "the likely designs have every verdict, and most run for over a minute" {
 
 // The wheel is so slow that a tip passes the entry face after the pendulum has turned around.
 test "a heavy wheel that lets one tooth go for each swing doesn't skip" {
-  run = simulate(Design {
+  design = Design {
     wheel: Wheel { inertia_grams: 2400.0 },
     pendulum: Pendulum { length_mm: 248.0 },
-  })
+  }
 
+  run = simulate(design)
+  expect run.ledger.releases == watch_plainly(design, run.length).releases
   expect run.ledger.releases.all(release => release.was_held)
   expect run.ledger.releases.size <= run.ledger.swing + 1
   expect run.ledger.skips().is_empty() and run.verdict() == :limps

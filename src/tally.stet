@@ -6,7 +6,7 @@ import ./parts { release_angle }
 // Microseconds since the pendulum was let go.
 pub type Micros = Int
 
-// Teeth are numbered from 1. `swing` counts the times that the pendulum had turned around.
+// Teeth are numbered from 1. `swing` is the one that let the tooth go, and swings count from 0.
 pub data Release { time: Micros, side: Side, tooth: Int, swing: Int, was_held: Bool, is_skip: Bool }
 
 // The sound of a tooth landing on a face.
@@ -34,7 +34,11 @@ pub type Ledger {
       @releases[i].is_skip or @releases[j].is_skip or @releases[j].swing < @releases[i].swing
     }
   }
-  claim every release in @releases { release.swing <= @swing }
+  claim every i in 0..@releases.size {
+    every j in 0..i { @releases[j].swing <= @releases[i].swing }
+  }
+  claim every release in @releases { 0 <= release.swing <= @swing }
+  claim @swing >= 0
   claim @has_swing_released
     == any release in @releases { release.swing == @swing and not release.is_skip }
 
@@ -46,30 +50,37 @@ pub fn Ledger.turn_around(edit self) {
   @has_swing_released = false
 }
 
-pub fn Ledger.record(edit self, time: Micros, side: Side, tooth: Int, was_held: Bool) {
+// A slow wheel's tooth may get past just after the pendulum has turned around, while its face is
+// returning. It then belongs to the swing before, if that released nothing.
+pub fn Ledger.record(
+  edit self,
+  time: Micros,
+  side: Side,
+  tooth: Int,
+  was_held: Bool,
+  is_returning: Bool,
+) {
   require (@releases.last()?.time else time) <= time
 
+  spec is_owed = old @swing > 0
+    and every earlier in old @releases { earlier.swing < old @swing - 1 }
+  spec its_swing = if is_returning and is_owed { old @swing - 1 } else { old @swing }
   spec is_second = any earlier in old @releases {
-    earlier.swing == old @swing and not earlier.is_skip
+    earlier.swing == its_swing and not earlier.is_skip
   }
 
   claim @releases
     == old @releases + [
-      Release {
-        time,
-        side,
-        tooth,
-        swing: old @swing,
-        was_held,
-        is_skip: is_second or not was_held,
-      },
+      Release { time, side, tooth, swing: its_swing, was_held, is_skip: is_second or not was_held },
     ]
 
   claim @swing == old @swing
 
+  is_late = is_returning and (@releases.last()?.swing else -1) < @swing - 1
+  swing = if is_late { @swing - 1 } else { @swing }
   is_skip = @has_swing_released or not was_held
-  @releases.push(Release { time, side, tooth, swing: @swing, was_held, is_skip })
-  if not is_skip { @has_swing_released = true }
+  @releases.push(Release { time, side, tooth, swing, was_held, is_skip })
+  if not is_skip and not is_late { @has_swing_released = true }
 }
 
 pub fn Ledger.skips(self) -> List<Release> {
@@ -143,7 +154,9 @@ pub fn Tally.observe(edit self, design: Design, sight: Sight) {
     }
 
     while sight.wheel >= gate.opens_at {
-      @ledger.record(sight.time, gate.side, gate.awaited(design) + 1, gate.is_held)
+      // A clockwise swing dips the exit face among the teeth, and lifts the entry face out.
+      is_returning = gate.side.sign == @direction
+      @ledger.record(sight.time, gate.side, gate.awaited(design) + 1, gate.is_held, is_returning)
       gate.let_pass(design)
     }
   }
