@@ -212,3 +212,16 @@ test "a heavy wheel that lets one tooth go for each swing doesn't skip" {
   expect run.ledger.releases.size <= run.ledger.swing + 1
   expect run.ledger.skips().is_empty() and run.verdict() == :limps
 }
+
+// Each face is wider than the way from one release to the next, so a tooth that rests on the entry
+// face's locking part has pushed another back under the exit face.
+test "a clock with wide faces doesn't skip for having been let go from further out" {
+  face = Face { width_mm: 2.38, lift_degrees: 3.85 }
+  run = simulate(Design {
+    ..with_faces(face),
+    tooth: Tooth { lean_degrees: 22.0 },
+    pendulum: Pendulum { quality: 77.0, start_degrees: each(2.0, 3.0) },
+  })
+
+  expect run.ledger.skips().is_empty() and run.verdict() == :even
+}
