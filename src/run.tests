@@ -2,7 +2,7 @@ import math { tau }
 import random
 import ./design { Anchor, Face, Pendulum, Tooth, Wear, Wheel }
 import ./parts { Parts }
-import ./samples { likely_design }
+import ./samples { any_design, likely_design }
 import ./tally { Release }
 
 fn with_faces(face: Face) -> Design { Design { anchor: Anchor { entry: face, exit: face } } }
@@ -99,6 +99,43 @@ fn passings(parts: Parts, start: F64) -> List<Passing> {
   }
 
   found.sorted_by(passing => passing.wheel)
+}
+
+// The tooth that's next to pass a face, for each face that starts out touching it.
+fn resting_teeth(mechanism: Mechanism) -> List<Passing> {
+  turn = passings(mechanism.parts, mechanism.pose.wheel)
+  next = Side.all.filter_map(side => turn.find_where(passing => passing.side == side))
+  next.sorted().map(at => turn[at]).filter(passing => {
+    mechanism.contacts.any(found => found.side == passing.side and found.tooth == passing.tooth - 1)
+  })
+}
+
+test "the count begins with the tooth that rests on a face, or else with the first to pass" (
+  seed: u32,
+) {
+  set_time_limit(120s)
+  var rng = random.new(seed)
+  for _ in 0..20 {
+    design = any_design(edit rng)
+    var watch = Watch(design) catch e {
+      expect e == motion.Trouble.no_room
+      continue
+    }
+
+    resting = resting_teeth(watch.mechanism)
+    due = (resting + passings(watch.mechanism.parts, watch.mechanism.pose.wheel))[0]
+    while watch.mechanism.pose.wheel < due.wheel and watch.mechanism.time < design.period() {
+      expect watch.tally.ledger.releases.is_empty()
+      watch.step()
+    }
+
+    if watch.mechanism.pose.wheel >= due.wheel {
+      releases = watch.tally.ledger.releases
+      first =
+        releases.first_where(release => (release.side, release.tooth) == (due.side, due.tooth))
+      expect first is some(release) and (resting.is_empty() or release.was_held)
+    }
+  }
 }
 
 data Log { releases: List<Release> = [], ticks: List<Tick> = [] }
