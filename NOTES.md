@@ -37,7 +37,9 @@
 - A tilt is looked for only if the beats are uneven, even in a clock that went on to skip or stop. It's
   given in hundredths of a degree, and replaces the design's tilt.
 - The pendulum is let go from the right, with tooth 1 resting on the deeper face. If the catch can't fit
-  between the teeth there, the design is refused.
+  between the teeth there, the wheel is turned back, and if that doesn't help, the design is refused.
+- The count begins with the tooth that starts out on a face. One that passes the other face before it
+  is taken to have been released already and pushed back, so it's neither counted nor logged.
 - The SVG replaces any file of its name, except the design. It ends early if the run does, and a
   `--from` past the run's end is refused.
 - A design is refused if its entry face has so much lift for its width that the flat end would cut

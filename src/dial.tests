@@ -13,7 +13,7 @@ test "the hand and its count step together, and the hand starts over after a tur
 }
 
 test "two teeth that are released at once move the hand by two" {
-  var ledger = tally.Tally(Design {}, 0.0).ledger
+  var ledger = tally.Tally(Design {}, 0.0, []).ledger
   for time in [10, 20, 20, 30, 31] { ledger.record(time, :entry, 1, false, false) }
   outcome = Run { ..run.simulate(Design { drive_newtons: 0.0 }), ledger }
   expect readings(film.shoot(outcome, Window { from: 10, to: 30 })) == [

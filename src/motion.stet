@@ -58,7 +58,7 @@ fn starting_anchor(design: Design) -> F64 {
 }
 
 // The wheel's angle when the first tooth is about to meet whichever face starts deeper.
-pub fn starting_wheel(design: Design) -> F64 {
+fn starting_wheel(design: Design) -> F64 {
   turned = starting_anchor(design).to_degrees()
   is_entry = design.anchor.entry.depth_degrees - turned >= design.anchor.exit.depth_degrees + turned
   side: Side = if is_entry { :entry } else { :exit }

@@ -3,7 +3,7 @@ import math { pi }
 import ./beats { Beat, Limp }
 import ./contact { Angles }
 import ./design { Design, Side }
-import ./motion { Mechanism, starting_wheel }
+import ./motion { Mechanism }
 import ./tally { Ledger, Micros, Sight, Tally, Tick }
 import ./track { Frame, Span, Track }
 
@@ -99,18 +99,7 @@ fn Watch.new(design: Design) -> Watch {
     anchor: stray / mechanism.parts.anchor_radius,
   }
 
-  // Teeth that a recoil face has pushed back under the other face were released already.
-  furthest = max(starting_wheel(design), mechanism.pose.wheel)
-  var tally = Tally(design, furthest)
-
-  // The tooth that starts on a face was held, even if the face leaves faster than it can follow.
-  tally.observe(design, Sight {
-    time: 0,
-    wheel: furthest,
-    anchor_speed: 0.0,
-    pressed: mechanism.contacts,
-  })
-
+  tally = Tally(design, mechanism.pose.wheel, mechanism.contacts)
   Watch { tally, track: Track(mechanism.pose, allowance), mechanism }
 }
 

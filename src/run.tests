@@ -143,8 +143,10 @@ data Log { releases: List<Release> = [], ticks: List<Tick> = [] }
 // A plain model of the tally, from the rules in NOTES.md. It watches a mechanism of its own.
 fn watch_plainly(design: Design, length: Micros) -> Log {
   var mechanism = Mechanism(design), log = Log {}, swing = 0, direction = 0.0
-  var held = Set.of(mechanism.contacts.map(found => (found.side, (found.tooth else -1) + 1)))
-  turn = passings(mechanism.parts, max(starting_wheel(design), mechanism.pose.wheel))
+  resting = resting_teeth(mechanism)
+  var held = Set.of(resting.map(passing => (passing.side, passing.tooth)))
+  start = if resting.first() is some(first) { first.wheel - 1e-9 } else { mechanism.pose.wheel }
+  turn = passings(mechanism.parts, start)
   while micros(mechanism.time) < length {
     pressed = mechanism.advance().pressed
     time = micros(mechanism.time)

@@ -99,7 +99,7 @@ type Gate {
   is_held: Bool = false,  // Whether the face has touched that one.
 }
 
-fn Gate.new(design: Design, side: Side, wheel: F64) -> Gate {
+fn Gate.new(design: Design, side: Side, wheel: F64, touching: [Contact]) -> Gate {
   coming = List.filled_by(design.wheel.teeth, index => {
     var passing = index - design.wheel.teeth
     while release_angle(design, side, passing) <= wheel { passing += design.wheel.teeth }
@@ -111,11 +111,17 @@ fn Gate.new(design: Design, side: Side, wheel: F64) -> Gate {
     passings.push_back(passing)
   }
 
-  Gate { side, opens_at: release_angle(design, side, passings[0]), passings }
+  var gate = Gate { side, opens_at: release_angle(design, side, passings[0]), passings }
+  gate.is_held = gate.is_touched(design, touching)
+  gate
 }
 
 // The index of the tooth that's to pass next.
 fn Gate.awaited(self, design: Design) -> Int { @passings[0].floor_mod(design.wheel.teeth) }
+
+fn Gate.is_touched(self, design: Design, contacts: [Contact]) -> Bool {
+  contacts.any(found => found.side == @side and found.tooth == @awaited(design))
+}
 
 fn Gate.let_pass(edit self, design: Design) {
   passed = @passings.pop_front() else panic("a wheel has teeth")
@@ -132,8 +138,19 @@ pub type Tally {
   direction: F64 = 0.0,
 }
 
-pub fn Tally.new(design: Design, wheel: F64) -> Tally {
-  Tally { gates: [Gate(design, :entry, wheel), Gate(design, :exit, wheel)] }
+// A tooth that starts on a face was held, even if the face leaves faster than it can follow. The
+// count begins with it. Any tooth that will pass the other face sooner has only been pushed back
+// there, as it will be at every swing, so it was released already.
+pub fn Tally.new(design: Design, wheel: F64, touching: [Contact]) -> Tally {
+  var gates = [Gate(design, :entry, wheel, touching), Gate(design, :exit, wheel, touching)]
+  if gates.filter_map(gate => if gate.is_held { gate.opens_at } else { none }).min()
+      is some(first) {
+    for edit gate in gates {
+      while gate.opens_at < first { gate.let_pass(design) }
+    }
+  }
+
+  Tally { gates }
 }
 
 // What the clock is doing at the end of a step.
@@ -144,12 +161,10 @@ pub fn Tally.observe(edit self, design: Design, sight: Sight) {
   if sight.anchor_speed != 0.0 { @direction = sight.anchor_speed.sign() }
 
   for edit gate in @gates {
-    index = gate.awaited(design)
-    is_pressed = sight.pressed.any(found => found.side == gate.side and found.tooth == index)
-    if is_pressed and not gate.is_held {
+    if not gate.is_held and gate.is_touched(design, sight.pressed) {
       gate.is_held = true
 
-      // The first tooth starts out on its face, so it makes no sound.
+      // The first tooth is taken to start out on its face, so it makes no sound.
       if not @ledger.releases.is_empty() { @ticks.push(Tick { time: sight.time, side: gate.side }) }
     }
 

@@ -3,7 +3,7 @@ import ./contact { Angles }
 const clock = Design {}
 
 // A tally whose first tooth is on its way to the entry face.
-fn fresh() -> Tally { Tally(clock, release_angle(clock, :entry, 0) - 0.08) }
+fn fresh() -> Tally { Tally(clock, release_angle(clock, :entry, 0) - 0.08, []) }
 
 fn Tally.hold(edit self, side: Side, tooth: Int, anchor_speed: F64) {
   still = Angles { wheel: 0.0, anchor: 0.0 }
