@@ -264,3 +264,14 @@ test "a clock with wide faces doesn't skip for having been let go from further o
 
   expect run.ledger.skips().is_empty() and run.verdict() == :even
 }
+
+// At a wide tolerance, the film takes long shortcuts where the wheel is slow.
+test "the hand moves just as the film shows a tip passing a face" {
+  design = Design { tolerance_mm: each(0.01, 0.1), drive_newtons: each(0.08, 0.01) }
+  run = simulate(design)
+  for release in run.ledger.releases.filter(each_one => each_one.side == :entry).first_items(30) {
+    gate = parts.release_angle(design, :entry, release.tooth - 1)
+    expect track.pose_at(run.track.frames, seconds(release.time - 1)).wheel <= gate
+    expect track.pose_at(run.track.frames, seconds(release.time + 1)).wheel >= gate
+  }
+}
