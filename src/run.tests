@@ -140,13 +140,35 @@ test "the count begins with the tooth that rests on a face, or else with the fir
 
 data Log { releases: List<Release> = [], ticks: List<Tick> = [] }
 
+// Those in the turn that begins with the first tooth to be counted.
+fn first_turn(mechanism: Mechanism) -> List<Passing> {
+  resting = resting_teeth(mechanism)
+  start = if resting.first() is some(first) { first.wheel - 1e-9 } else { mechanism.pose.wheel }
+  passings(mechanism.parts, start)
+}
+
+// The moments at which the film first shows each tip passing a face, in microseconds.
+fn filmed_passings(run: Run) -> List<F64> {
+  turn = first_turn(Mechanism(run.design))
+  var times = List<F64>()
+  for at in 1..run.track.frames.size {
+    (from, to) = (run.track.frames[at - 1], run.track.frames[at])
+    loop {
+      wheel = turn[times.size % turn.size].wheel + tau * F64(times.size / turn.size)
+      if to.pose.wheel < wheel { break }
+      share = (wheel - from.pose.wheel) / (to.pose.wheel - from.pose.wheel)
+      times.push(1e6 * (from.seconds + share * (to.seconds - from.seconds)))
+    }
+  }
+
+  times
+}
+
 // A plain model of the tally, from the rules in NOTES.md. It watches a mechanism of its own.
 fn watch_plainly(design: Design, length: Micros) -> Log {
   var mechanism = Mechanism(design), log = Log {}, swing = 0, direction = 0.0
-  resting = resting_teeth(mechanism)
-  var held = Set.of(resting.map(passing => (passing.side, passing.tooth)))
-  start = if resting.first() is some(first) { first.wheel - 1e-9 } else { mechanism.pose.wheel }
-  turn = passings(mechanism.parts, start)
+  var held = Set.of(resting_teeth(mechanism).map(passing => (passing.side, passing.tooth)))
+  turn = first_turn(mechanism)
   while micros(mechanism.time) < length {
     pressed = mechanism.advance().pressed
     time = micros(mechanism.time)
@@ -188,7 +210,9 @@ fn watch_plainly(design: Design, length: Micros) -> Log {
   log
 }
 
-test "a whole run's releases, skips and ticks are those that a plain model sees" (seed: u32) {
+test "a whole run's releases, skips and ticks are those that a plain model and the film see" (
+  seed: u32,
+) {
   set_time_limit(120s)
   var rng = random.new(seed)
   design = likely_design(edit rng)
@@ -200,6 +224,10 @@ test "a whole run's releases, skips and ticks are those that a plain model sees"
   log = watch_plainly(design, run.length)
   expect run.ledger.releases == log.releases
   expect run.ticks == log.ticks
+
+  filmed = filmed_passings(run)
+  expect filmed.size == run.ledger.releases.size
+  for at, release in run.ledger.releases { expect F64(release.time).is_near(filmed[at], 1.0) }
 
   // Whatever the rules for a skip and a stop, an even clock lets one tooth go at every swing.
   if run.verdict() == :even {

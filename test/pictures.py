@@ -111,9 +111,9 @@ class Picture:
     def first(self, name):
         return with_class(self.root, name)[0]
 
-    def passed(self, time):
+    def passed(self, time, degrees_more=0):
         """How many teeth's tips are past the faces' ends, from some arbitrary start."""
-        total, wheel = 0, self.wheel.at(min(1, max(0, time)))
+        total, wheel = 0, self.wheel.at(min(1, max(0, time))) + degrees_more
         for side, pallet in zip((-1, 1), self.pallets):
             # Teeth leave the entry pallet at its nearest to the pivot, and the exit at its furthest.
             end = abs(max(side * math.hypot(*corner) for corner in pallet))
@@ -153,14 +153,14 @@ class Picture:
             if len(group) == 2 and group[1].get("class") == "count"
         ]
 
-        # A release is noted at the end of its step, so the hand may be up to a step behind the wheel.
-        # A step is at most a thousandth of the period.
-        meters = self.design.get("pendulum", {}).get("length_mm", 994) / 1000
-        step = math.tau * math.sqrt(meters / 9.80665) / 1000 / self.length
-        for time in self.middles:
+        # Releases are timed to the microsecond, and the outlines are rounded to 0.00001 mm.
+        instant, rounding = 1e-6 / self.length, math.degrees(0.00003 / self.rim)
+        around_moves = [move + way * 2 * instant for move in hand.times[1:] for way in (-1, 1)]
+        for time in self.middles + [time for time in around_moves if 0 <= time <= 1]:
             [count] = [count for shown, count in counts if shown.at(time) == 1]
             assert abs(hand.at(time) - count * 180 / len(self.teeth) % 360) < 1e-4, time
-            assert self.passed(time - step) <= origin + count <= self.passed(time + step), (time, count)
+            least, most = self.passed(time - instant, -rounding), self.passed(time + instant, rounding)
+            assert least <= origin + count <= most, (time, count)
 
     def check_skips(self):
         logged = [float(time) for time in re.findall(r"([\d.]+) s +tooth \d+ passed", self.report)]
