@@ -16,8 +16,8 @@
 
 ## Other rules
 - A tooth is released when the front of its tip passes the end of a face. It's counted once, and the
-  hand doesn't go back when the wheel recoils. It's timed to the microsecond at the end of the
-  simulation's step, so the hand may move up to a thousandth of a period after the tip has passed.
+  hand doesn't go back when the wheel recoils. The hand moves within a microsecond of the moment
+  at which the picture shows the tip passing.
 - Teeth pass a face in the order in which their tips reach it, so a stump may come after the next tooth.
 - A tooth that passes a face after the pendulum has turned around belongs to the swing that lifted that
   face, if that swing released nothing else. So a slow wheel doesn't skip just by being late.

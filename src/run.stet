@@ -122,7 +122,6 @@ fn Watch.step(edit self) {
   start = micros(@mechanism.time)
   step = @mechanism.advance()
   @track.add_span(Span { start, phase: step.phase, side: step.pressed.first()?.side })
-  @track.add_frame(Frame { seconds: @mechanism.time, pose: @mechanism.pose })
 
   time = micros(@mechanism.time)
   released = @tally.ledger.releases.size
@@ -133,7 +132,14 @@ fn Watch.step(edit self) {
     pressed: step.pressed,
   })
 
-  if @tally.ledger.releases.size > released { @since_release = no_reach }
+  frame = Frame { seconds: @mechanism.time, pose: @mechanism.pose }
+  if @tally.ledger.releases.size > released {
+    @track.add_exact_frame(frame)  // The tip has to be seen to pass just as the hand moves.
+    @since_release = no_reach
+  } else {
+    @track.add_frame(frame)
+  }
+
   @since_release = @since_release.including(@mechanism.pose.anchor.to_degrees())
   if step.is_knock { @knocks.push(time) }
   proof motion.stays_within_tolerance(@mechanism)

@@ -170,6 +170,7 @@ fn watch_plainly(design: Design, length: Micros) -> Log {
   var held = Set.of(resting_teeth(mechanism).map(passing => (passing.side, passing.tooth)))
   turn = first_turn(mechanism)
   while micros(mechanism.time) < length {
+    (start, start_wheel) = (micros(mechanism.time), mechanism.pose.wheel)
     pressed = mechanism.advance().pressed
     time = micros(mechanism.time)
     if mechanism.speed.anchor * direction < 0.0 { swing += 1 }
@@ -187,7 +188,9 @@ fn watch_plainly(design: Design, length: Micros) -> Log {
 
     loop {
       Passing { wheel, side, tooth } = turn[log.releases.size % turn.size]
-      if mechanism.pose.wheel < wheel + tau * F64(log.releases.size / turn.size) { break }
+      gate = wheel + tau * F64(log.releases.size / turn.size)
+      if mechanism.pose.wheel < gate { break }
+      share = (gate - start_wheel) / (mechanism.pose.wheel - start_wheel)
       was_held = held.has((side, tooth))
       is_returning = if side == :entry { direction < 0.0 } else { direction > 0.0 }
       is_late =
@@ -195,7 +198,7 @@ fn watch_plainly(design: Design, length: Micros) -> Log {
       own = if is_late { swing - 1 } else { swing }
       is_second = log.releases.any(earlier => earlier.swing == own and not earlier.is_skip)
       log.releases.push(Release {
-        time,
+        time: start + micros(seconds(time - start) * share),
         side,
         tooth,
         swing: own,
@@ -210,6 +213,15 @@ fn watch_plainly(design: Design, length: Micros) -> Log {
   log
 }
 
+// The model finds each angle by other arithmetic, so a time may round the other way.
+fn Log.check(self, run: Run) {
+  expect run.ticks == @ticks and run.ledger.releases.size == @releases.size
+  for at, release in run.ledger.releases {
+    expect (release.time - @releases[at].time).abs() <= 1
+    expect release == Release { ..@releases[at], time: release.time }
+  }
+}
+
 test "a whole run's releases, skips and ticks are those that a plain model and the film see" (
   seed: u32,
 ) {
@@ -222,8 +234,7 @@ test "a whole run's releases, skips and ticks are those that a plain model and t
   }
 
   log = watch_plainly(design, run.length)
-  expect run.ledger.releases == log.releases
-  expect run.ticks == log.ticks
+  log.check(run)
 
   filmed = filmed_passings(run)
   expect filmed.size == run.ledger.releases.size
@@ -248,7 +259,7 @@ test "a broken tooth doesn't hold up the count, or get the next one blamed" {
   }
 
   run = simulate(design)
-  expect run.ledger.releases == watch_plainly(design, run.length).releases
+  watch_plainly(design, run.length).check(run)
   at_entry = run.ledger.releases.filter(release => release.side == :entry).first_items(5)
   expect at_entry.map(release => (release.tooth, release.was_held))
     == [(1, true), (2, true), (4, true), (3, false), (5, true)]
@@ -274,7 +285,7 @@ test "a heavy wheel that lets one tooth go for each swing doesn't skip" {
   }
 
   run = simulate(design)
-  expect run.ledger.releases == watch_plainly(design, run.length).releases
+  watch_plainly(design, run.length).check(run)
   expect run.ledger.releases.all(release => release.was_held)
   expect run.ledger.releases.size <= run.ledger.swing + 1
   expect run.ledger.skips().is_empty() and run.verdict() == :limps

@@ -136,6 +136,10 @@ pub type Tally {
   pub readonly ticks: List<Tick> = [],
   gates: [Gate; 2],
   direction: F64 = 0.0,
+
+  // At the start of the step.
+  time: Micros = 0,
+  wheel: F64,
 }
 
 // A tooth that starts on a face was held, even if the face leaves faster than it can follow. The
@@ -150,7 +154,7 @@ pub fn Tally.new(design: Design, wheel: F64, touching: [Contact]) -> Tally {
     }
   }
 
-  Tally { gates }
+  Tally { gates, wheel }
 }
 
 // What the clock is doing at the end of a step.
@@ -167,12 +171,22 @@ pub fn Tally.observe(edit self, design: Design, sight: Sight) {
       // The first tooth is taken to start out on its face, so it makes no sound.
       if not @ledger.releases.is_empty() { @ticks.push(Tick { time: sight.time, side: gate.side }) }
     }
-
-    while sight.wheel >= gate.opens_at {
-      // A clockwise swing dips the exit face among the teeth, and lifts the entry face out.
-      is_returning = gate.side.sign == @direction
-      @ledger.record(sight.time, gate.side, gate.awaited(design) + 1, gate.is_held, is_returning)
-      gate.let_pass(design)
-    }
   }
+
+  loop {
+    edit gate = @gates[if @gates[0].opens_at <= @gates[1].opens_at { 0 } else { 1 }]
+    if sight.wheel < gate.opens_at { break }
+
+    // The wheel turns steadily during a step.
+    share = (gate.opens_at - @wheel) / (sight.wheel - @wheel)
+    wait = (F64(sight.time - @time) * share).round().to_int() else panic("the wheel has turned")
+
+    // A clockwise swing dips the exit face among the teeth, and lifts the entry face out.
+    is_returning = gate.side.sign == @direction
+    @ledger.record(@time + wait, gate.side, gate.awaited(design) + 1, gate.is_held, is_returning)
+    gate.let_pass(design)
+  }
+
+  @time = sight.time
+  @wheel = sight.wheel
 }

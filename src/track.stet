@@ -19,6 +19,7 @@ pub type Track {
   // pose since. The last frame is moved on for as long as it's in that range.
   slowest: Angles,
   fastest: Angles,
+  is_last_kept: Bool = false,
 }
   claim @frames.size > 0
 
@@ -32,7 +33,8 @@ pub fn Track.add_frame(edit self, frame: Frame) {
   // A step can be too short to change the time, and then it moves nothing that could be seen.
   if frame.seconds <= @frames[@frames.size - 1].seconds { return }
 
-  is_in_line = @frames.get(@frames.size - 2) is some(base)
+  is_in_line = not replace(edit @is_last_kept, false)
+    and @frames.get(@frames.size - 2) is some(base)
     and is_between(@slowest, speed(base, frame.seconds, frame.pose), @fastest)
   if is_in_line { @frames[@frames.size - 1] = frame } else { @frames.push(frame) }
 
@@ -53,6 +55,13 @@ pub fn Track.add_frame(edit self, frame: Frame) {
     @slowest = low
     @fastest = high
   }
+}
+
+// Takes no shortcut across the move from the last frame to this one.
+pub fn Track.add_exact_frame(edit self, frame: Frame) {
+  @is_last_kept = true
+  @add_frame(frame)
+  @is_last_kept = true
 }
 
 fn speed(start: Frame, seconds: F64, pose: Angles) -> Angles {
