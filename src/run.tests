@@ -314,3 +314,14 @@ test "the hand moves just as the film shows a tip passing a face" {
     expect track.pose_at(run.track.frames, seconds(release.time + 1)).wheel >= gate
   }
 }
+
+test "a wheel that's slow to get going hasn't stopped, and the teeth that it skips are logged" {
+  run = simulate(Design {
+    ..with_faces(Face { depth_degrees: -5.0 }),
+    wheel: Wheel { inertia_grams: 100_000.0 },
+    pendulum: Pendulum { length_mm: 50.0 },
+    drive_newtons: 0.0001,
+  })
+
+  expect run.verdict() == :skips and run.ledger.skips().size >= 60
+}
