@@ -2,7 +2,7 @@ import math { tau }
 import random
 import ./design { Anchor, Face, Pendulum, Tooth, Wear, Wheel }
 import ./parts { Parts }
-import ./samples { any_design, likely_design }
+import ./samples { any_design, likely_design, unheld_design }
 import ./tally { Release }
 
 fn with_faces(face: Face) -> Design { Design { anchor: Anchor { entry: face, exit: face } } }
@@ -324,4 +324,33 @@ test "a wheel that's slow to get going hasn't stopped, and the teeth that it ski
   })
 
   expect run.verdict() == :skips and run.ledger.skips().size >= 60
+}
+
+test "whatever its weight and drive, a wheel that nothing can hold skips" (seed: u32) {
+  set_time_limit(120s)
+  var rng = random.new(seed)
+  design = unheld_design(edit rng)
+  run = simulate(design)
+  expect run.verdict() == :skips
+  expect run.ledger.skips() == run.ledger.releases and run.ticks.is_empty()
+}
+
+test "a clock that's said to stop releases nothing in the next ten periods" (seed: u32) {
+  set_time_limit(120s)
+  var rng = random.new(seed)
+  for _ in 0..4 {
+    design = any_design(edit rng)
+    var watch = Watch(design) catch e {
+      expect e == motion.Trouble.no_room
+      continue
+    }
+
+    while watch.breakdown is none and watch.mechanism.time < 10.0 * design.period() { watch.step() }
+    if watch.breakdown != :stopped { continue }
+
+    (released, end) =
+      (watch.tally.ledger.releases.size, watch.mechanism.time + 10.0 * design.period())
+    while watch.mechanism.time < end { watch.step() }
+    expect watch.tally.ledger.releases.size == released
+  }
 }

@@ -128,6 +128,21 @@ fn with_drive(edit rng: Rng, design: Design) -> Design {
   }
 }
 
+// A wheel of any weight, with a drive that visibly moves it, and a catch that swings clear of it.
+pub fn unheld_design(edit rng: Rng) -> Design {
+  face = Face { depth_degrees: -5.0 }
+  Design {
+    wheel: Wheel { inertia_grams: scaled(edit rng, 1.0, 1e5) },
+    anchor: Anchor { entry: face, exit: face },
+    pendulum: Pendulum {
+      length_mm: scaled(edit rng, 50.0, 2e4),
+      quality: scaled(edit rng, 10.0, 1e4),
+      start_degrees: linear(edit rng, 0.0, 3.0),
+    },
+    drive_newtons: scaled(edit rng, 0.0001, 10.0),
+  }
+}
+
 // From 0 to 1, and at each of those ends one time in twelve.
 fn share(edit rng: Rng) -> F64 { (1.2 * rng.float() - 0.1).clamp(0.0, 1.0) }
 
