@@ -26,7 +26,9 @@
 - A limp is the difference between neighboring beats as a share of their sum, rounded up to a hundredth
   of a percent. The average is of those rounded limps, and is rounded up too.
 - One skip anywhere in the run makes the verdict "skips", unless the clock also stops.
-- A clock has stopped when three periods of its pendulum pass with no release.
+- A clock has stopped when, since its last release, the wheel has spent three periods of the pendulum
+  getting nowhere. Time doesn't count while it's moving forward on a face or dropping free, unless its
+  speed or its drive would take it under 0.0001 mm in three periods.
 - A wheel has run away when it makes a whole turn in one swing, and the run ends there.
 - A swing has settled when it has under 0.5% left to change. If it hasn't after about 3 Q periods, the
   report says so, and the verdict is for the beats so far.

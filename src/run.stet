@@ -3,7 +3,7 @@ import math { pi }
 import ./beats { Beat, Limp }
 import ./contact { Angles }
 import ./design { Design, Side }
-import ./motion { Mechanism }
+import ./motion { Mechanism, Phase }
 import ./tally { Ledger, Micros, Sight, Tally, Tick }
 import ./track { Frame, Span, Track }
 
@@ -85,6 +85,7 @@ type Watch {
   knocks: List<Micros> = [],
   deepest_sink: F64 = 0.0,
   since_release: Reach = no_reach,
+  stalled_seconds: F64 = 0.0,  // Since the last release.
   breakdown: Ending? = none,
 }
   claim @deepest_sink <= @mechanism.design.tolerance_mm
@@ -104,13 +105,36 @@ fn Watch.new(design: Design) -> Watch {
 }
 
 // A wheel that's held gives the pendulum nothing, so a swing that's too short only gets shorter.
-const idle_periods = 3.0
+fn idle_seconds(design: Design) -> F64 { 3.0 * design.period() }
+
+// A wheel that would take all of the idle time to go this far is as good as still.
+const least_headway_mm = 0.0001
+
+// A heavy wheel may take many periods to drop onto a face, or to push one aside. A free one is
+// judged by its drive and not its speed, since it may have been knocked backward.
+fn is_wheel_under_way(mechanism: Mechanism, phase: Phase) -> Bool {
+  design = mechanism.design
+  idle = idle_seconds(design)
+  headway_mm = if phase == :dropping {
+    design.drive_newtons * 1e6 / design.wheel.inertia_grams * idle * idle / 2.0
+  } else {
+    mechanism.speed.wheel * design.wheel.radius_mm * idle
+  }
+
+  headway_mm > least_headway_mm
+}
+
+// While this is so, it's too soon to say whether the clock has stopped.
+fn Watch.is_release_overdue(self) -> Bool {
+  last = @tally.ledger.releases.last()?.time else 0
+  @mechanism.time - seconds(last) > idle_seconds(@mechanism.design)
+}
 
 // Returns the reach of the catch over the round, which ends early if the clock breaks down.
 fn Watch.run_round(edit self) -> Reach {
   end = @mechanism.time + F64(@mechanism.design.wheel.teeth) * @mechanism.design.period()
   var reach = no_reach
-  while @mechanism.time < end and @breakdown is none {
+  while (@mechanism.time < end or @is_release_overdue()) and @breakdown is none {
     @step()
     reach = reach.including(@mechanism.pose.anchor.to_degrees())
   }
@@ -119,9 +143,15 @@ fn Watch.run_round(edit self) -> Reach {
 }
 
 fn Watch.step(edit self) {
-  start = micros(@mechanism.time)
+  start = @mechanism.time
   step = @mechanism.advance()
-  @track.add_span(Span { start, phase: step.phase, side: step.pressed.first()?.side })
+  if not is_wheel_under_way(@mechanism, step.phase) { @stalled_seconds += @mechanism.time - start }
+
+  @track.add_span(Span {
+    start: micros(start),
+    phase: step.phase,
+    side: step.pressed.first()?.side,
+  })
 
   time = micros(@mechanism.time)
   released = @tally.ledger.releases.size
@@ -136,6 +166,7 @@ fn Watch.step(edit self) {
   if @tally.ledger.releases.size > released {
     @track.add_exact_frame(frame)  // The tip has to be seen to pass just as the hand moves.
     @since_release = no_reach
+    @stalled_seconds = 0.0
   } else {
     @track.add_frame(frame)
   }
@@ -144,12 +175,11 @@ fn Watch.step(edit self) {
   if step.is_knock { @knocks.push(time) }
   proof motion.stays_within_tolerance(@mechanism)
   @deepest_sink = max(@deepest_sink, contact.sink(@mechanism.contacts))
-  @breakdown = breakdown(@mechanism.design, @tally.ledger, time)
+  @breakdown = breakdown(@mechanism.design, @tally.ledger, @stalled_seconds)
 }
 
-fn breakdown(design: Design, ledger: Ledger, time: Micros) -> Ending? {
-  idle = time - (ledger.releases.last()?.time else 0)
-  if seconds(idle) > idle_periods * design.period() { return :stopped }
+fn breakdown(design: Design, ledger: Ledger, stalled_seconds: F64) -> Ending? {
+  if stalled_seconds > idle_seconds(design) { return :stopped }
 
   // The wheel has spun a whole turn within one swing.
   turn_ago = ledger.releases.get(ledger.releases.size - 2 * design.wheel.teeth)

@@ -323,7 +323,7 @@ test "a wheel that's slow to get going hasn't stopped, and the teeth that it ski
     drive_newtons: 0.0001,
   })
 
-  expect run.verdict() == :skips and run.ledger.skips().size >= 60
+  expect run.verdict() == :skips and run.ledger.skips() == run.ledger.releases
 }
 
 test "whatever its weight and drive, a wheel that nothing can hold skips" (seed: u32) {
