@@ -29,7 +29,7 @@
 - A clock has stopped when, since its last release, the wheel has spent three periods of the pendulum
   getting nowhere. Time doesn't count while it's moving forward on a face or dropping free, unless its
   speed or its drive would take it under 0.0001 mm in three periods.
-- A wheel has run away when it makes a whole turn in one swing, and the run ends there.
+- A wheel has run away when every tooth skips for a whole turn, and the run ends there.
 - A swing has settled when it has under 0.5% left to change. If it hasn't after about 3 Q periods, the
   report says so, and the verdict is for the beats so far.
 - A tooth is pushing while it presses the catch the way the pendulum is going, on a slope of more than

@@ -28,7 +28,7 @@ fn outcome(run: Run) -> Text {
   detail = match run.ending {
     :settled => "Its swing has settled at {swing} after {time(run.length)}."
     :unsettled => "Its swing is {swing} after {time(run.length)}, and hasn't settled."
-    :ran_away => "By {time(run.length)}, the wheel had spun a whole turn in a single swing."
+    :ran_away => "By {time(run.length)}, the wheel had spun a whole turn with every tooth skipping."
     :stopped => why_it_stopped(run)
   }
 

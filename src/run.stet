@@ -181,9 +181,9 @@ fn Watch.step(edit self) {
 fn breakdown(design: Design, ledger: Ledger, stalled_seconds: F64) -> Ending? {
   if stalled_seconds > idle_seconds(design) { return :stopped }
 
-  // The wheel has spun a whole turn within one swing.
-  turn_ago = ledger.releases.get(ledger.releases.size - 2 * design.wheel.teeth)
-  if turn_ago?.swing == ledger.swing { :ran_away } else { none }
+  marks = 2 * design.wheel.teeth
+  turn = ledger.releases.last_items(marks)
+  if turn.size == marks and turn.all(release => release.is_skip) { :ran_away } else { none }
 }
 
 fn Watch.finish(self, ending: Ending, reach: Reach) -> Run {

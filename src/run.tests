@@ -333,6 +333,7 @@ test "whatever its weight and drive, a wheel that nothing can hold skips" (seed:
   run = simulate(design)
   expect run.verdict() == :skips
   expect run.ledger.skips() == run.ledger.releases and run.ticks.is_empty()
+  expect run.ledger.releases.size <= 2 * design.wheel.teeth
 }
 
 test "a clock that's said to stop releases nothing in the next ten periods" (seed: u32) {
