@@ -1,4 +1,5 @@
-import ./design { Anchor, Face, Wear, Wheel }
+import ./design { Anchor, Face, Pendulum, Wear, Wheel }
+import ./motion
 
 fn advice_for(clock: Design) -> Advice? { suggest(run.simulate(clock)) }
 
@@ -27,4 +28,11 @@ test "no tilt is suggested for an even clock, or where it wouldn't leave a worki
   expect advice_for(Design { drive_newtons: 0.01 }.with_tilt(0.6)) is none
   worn = Wheel { worn: [Wear { tooth: 7, shorter_mm: 1.0 }] }
   expect advice_for(Design { wheel: worn }.with_tilt(each(0.0, 0.3))) is none
+}
+
+test "a tilt is suggested even if the catch has no room to start at the best one" {
+  clock = Design { pendulum: Pendulum { start_degrees: 8.8 } }
+  expect run.simulate(clock) fails motion.Trouble.no_room
+  advice = advice_for(clock.with_tilt(1.6)) else panic("no tilt was suggested")
+  expect 0.0 < advice.degrees < 1.0
 }
