@@ -1,3 +1,4 @@
+import random
 import ./design { Anchor, Face, Pendulum, Wear, Wheel }
 import ./motion
 
@@ -35,4 +36,30 @@ test "a tilt is suggested even if the catch has no room to start at the best one
   expect run.simulate(clock) fails motion.Trouble.no_room
   advice = advice_for(clock.with_tilt(1.6)) else panic("no tilt was suggested")
   expect 0.0 < advice.degrees < 1.0
+}
+
+// Too wide a start leaves no room for the catch, and too narrow a one doesn't clear a face.
+test "however it's started, a clock that a quarter of the right turn would help gets a tilt" (
+  seed: u32,
+) {
+  set_time_limit(120s)
+  var rng = random.new(seed)
+  (best, error) = (2.0 * rng.float() - 1.0, 3.0 * rng.float() - 1.5)
+  clock = Design {
+    anchor: Anchor {
+      entry: Face { depth_degrees: 1.3 + best },
+      exit: Face { depth_degrees: 1.3 - best },
+    },
+    pendulum: Pendulum {
+      quality: 30.0,
+      start_degrees: 2.0 * rng.float() + (if rng.chance(0.5) { 1.0 } else { 8.0 }),
+    },
+    drive_newtons: 0.5,
+  }
+
+  original = run.simulate(clock.with_tilt(best + error)) catch _ { return }
+  nearer = run.simulate(clock.with_tilt(best + 0.75 * error)) catch _ { return }
+  if original.verdict() == :limps and nearer.verdict() is :even | :limps and error.abs() > 0.3 {
+    expect suggest(original) is not none
+  }
 }
