@@ -37,7 +37,8 @@
 - Any moment with no touch is dropping free, including the few milliseconds in which the wheel falls
   from the locking corner onto the slanted end.
 - A tilt is looked for only if the beats are uneven, even in a clock that went on to skip or stop. It's
-  given in hundredths of a degree, and replaces the design's tilt.
+  given in hundredths of a degree, and replaces the design's tilt. If the clock won't start at the best
+  tilt, part of the turn is suggested.
 - The pendulum is let go from the right, with tooth 1 resting on the deeper face. If the catch can't fit
   between the teeth there, the wheel is turned back, and if that doesn't help, the design is refused.
 - The count begins with the tooth that starts out on a face. One that passes the other face before it

@@ -41,6 +41,7 @@ pub fn suggest(original: Run) -> Advice? {
   if before.is_even() { return none }
 
   var best: Advice? = none, next = estimate(original)
+  var last_running = original.design.anchor.tilt_degrees
   for _ in 0..max_reruns {
     invariant if best is some(advice) {
       rerun(original.design, advice.degrees) is some(again)
@@ -51,16 +52,20 @@ pub fn suggest(original: Run) -> Advice? {
     }
 
     degrees = next else break
-    again = rerun(original.design, degrees) else break
-    to_beat = best?.limp else before
-    if again.limp() is some(limp)
-        and again.verdict() is :even | :limps
-        and limp.mean < to_beat.mean
-        and limp.worst < to_beat.worst {
-      best = Advice { degrees, limp }
-    }
+    if rerun(original.design, degrees) is some(again) and again.limp() is some(limp) {
+      to_beat = best?.limp else before
+      if again.verdict() is :even | :limps
+          and limp.mean < to_beat.mean
+          and limp.worst < to_beat.worst {
+        best = Advice { degrees, limp }
+      }
 
-    next = estimate(again)
+      last_running = degrees
+      next = estimate(again)
+    } else {
+      // The clock won't start at that tilt, but it may at half of the turn.
+      next = to_try((last_running + degrees) / 2.0, instead_of: last_running)
+    }
   }
 
   best
@@ -73,8 +78,7 @@ fn rerun(design: Design, degrees: Offset) -> Run? {
   run.simulate(design.with_tilt(degrees)) catch _ { none }
 }
 
-// The tilt that would center this run's swing between the faces, or none if there's no other to
-// try. It's rounded as the report prints it, so the tilt that's tried is the one that's suggested.
+// The tilt that would center this run's swing between the faces.
 fn estimate(latest: Run) -> Offset? {
   entry = try beats.mean_seconds(latest.last_beats(), :entry)
   exit = try beats.mean_seconds(latest.last_beats(), :exit)
@@ -85,6 +89,15 @@ fn estimate(latest: Run) -> Offset? {
   swing = latest.reach.swing()
   leverage = (swing * swing - depth * depth).max_ignoring_nan(swing * swing / 4.0).sqrt()
   current = latest.design.anchor.tilt_degrees
-  degrees = (current + leverage * (pi / 2.0 * (entry - exit) / (entry + exit)).sin()).round_to(2)
-  if degrees == current { none } else { Offset.of(degrees + 0.0) }  // The sum turns -0 into 0.
+  to_try(
+    current + leverage * (pi / 2.0 * (entry - exit) / (entry + exit)).sin(),
+    instead_of: current,
+  )
+}
+
+// Rounds a tilt as the report prints it, so the one that's tried is the one that's suggested.
+// Returns none if it's out of range, or no change.
+fn to_try(exact: F64, instead_of: F64) -> Offset? {
+  degrees = exact.round_to(2)
+  if degrees == instead_of { none } else { Offset.of(degrees + 0.0) }  // The sum turns -0 into 0.
 }
