@@ -5,6 +5,16 @@
   seconds hand moves at every beat, so a wheel of 30 teeth has a dial of 60 marks.
 - **Who states the tolerance?** The design may, and it's 0.01 mm if it doesn't. The report gives it.
 - **How even is even?** No two neighboring beats differ by more than 1% of their sum.
+- **Should a clock that's too far out of beat to start be given a tilt?** It has no beats to make more
+  even, so it gets none, as with `--tilt 1.8`. We could suggest any tilt that makes it tick evenly.
+- **Is a tooth that starts out behind a face a skip?** If it passes while the other face still holds the
+  wheel, we take it as released already. Logging it would say that some sound clocks skip, but a face
+  that never holds anything may now have its first skip left out.
+- **Must the tolerance hold in a browser for a film of many turns?** It holds for the SVG's numbers, but
+  Chromium keeps about seven digits of an angle. A hundred turns into a film of the largest wheel, that
+  moves a tip by up to 0.007 mm, which is well under a pixel. We could refuse a `--length` that long.
+- **Is 0.1% close enough for rule 6?** The spec has no such rule, and the tests allow that much because
+  time moves in steps. Shorter steps would make every run slower.
 
 ## Rules that must always hold
 1. No tooth sinks into the catch by more than the stated tolerance, in the simulation or the picture.

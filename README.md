@@ -17,8 +17,9 @@ Build it with `stet build`, which writes tmp/main.
     tmp/main --from 1.6 --length 0.1 --slow 100    # a single drop
 
 The clock runs until its swing settles, it stops, or the wheel runs away. That usually takes under a
-second, and about half a minute for a tower clock with a Q of 10,000. The SVG shows four beats around
-whatever decided the verdict, unless `--from` and `--length` say otherwise.
+second, and about half a minute for a tower clock with a Q of 10,000. A light pendulum that a strong
+drive rattles back and forth can take minutes. The SVG shows four beats around whatever decided the
+verdict, unless `--from` and `--length` say otherwise.
 
 It exits with 0 whatever the verdict, with 2 if the design or an option is refused or the clock can't
 be simulated, and with 1 if the output can't be written.
@@ -87,7 +88,10 @@ The proofs are about what a run recorded. None shows that the physics is right, 
   energy too. **They allow 0.1% more than the rule does,** and a millionth of a microjoule, because
   time moves in steps. The most that was seen, in up to 30 periods of 16,000 random designs, is 0.06%.
 - *Releases, skips and ticks* are compared with a plain model's, over whole runs of well-proportioned
-  clocks. These have 16 to 120 teeth and a Q of up to 200.
+  clocks. These have 16 to 120 teeth and a Q of up to 200. Each release is also compared with the moment
+  at which the film shows it. Where the count begins is tested on designs from the whole of every range.
+- *Stopping* is a forecast. Clocks that stop within ten periods, from the whole of every range, are run on
+  for ten more, and must release nothing.
 - *The saved SVG* is read back by test/pictures.py, which needs python3. It checks sinking, the hand,
   the skips and the direction of the tilt, for twelve designs on four wheels, both in the first
   seconds and in the default picture.
