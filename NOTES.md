@@ -1,30 +1,22 @@
 # Notes
 
 ## Open questions about the spec
-- **What does the hand count?** Every tooth passes two faces. We count a release at each, as a real
-  seconds hand moves at every beat, so a wheel of 30 teeth has a dial of 60 marks.
-- **Who states the tolerance?** The design may, and it's 0.01 mm if it doesn't. The report gives it.
-- **How even is even?** No two neighboring beats differ by more than 1% of their sum.
-- **Should a clock that's too far out of beat to start be given a tilt?** It has no beats to make more
-  even, so it gets none, as with `--tilt 1.8`. We could suggest any tilt that makes it tick evenly.
-- **Is a tooth that starts out behind a face a skip?** If it passes while the other face still holds the
-  wheel, we take it as released already. Logging it would say that some sound clocks skip, but a face
-  that never holds anything may now have its first skip left out.
-- **Must the tolerance hold in a browser for a film of many turns?** It holds for the SVG's numbers, but
-  Chromium keeps about seven digits of an angle. A hundred turns into a film of the largest wheel, that
-  moves a tip by up to 0.007 mm, which is well under a pixel. We could refuse a `--length` that long.
-- **Is 0.1% close enough for rule 6?** The spec has no such rule, and the tests allow that much because
-  time moves in steps. Shorter steps would make every run slower.
+None.
 
 ## Rules that must always hold
 1. No tooth sinks into the catch by more than the stated tolerance, in the simulation or the picture.
+   It holds for the SVG's own numbers, however a browser rounds them.
 2. The hand shows exactly how many teeth have been released, at every moment of the picture.
 3. Every tooth that skips is in the log, and no tooth that was properly held and let go is.
-4. A tilt is suggested only if running the clock again with it gives more even beats.
-5. A clock that stops or skips is never said to tick evenly.
-6. The pendulum never has more energy than its start and the driving force gave it.
+4. A clock with too few beats to compare is given a tilt only if it really ticks evenly with it. Any
+   other is given one only if running it again with that tilt gives more even beats.
+5. A clock that stops or skips, or is about to stop, is never said to tick evenly.
+6. The pendulum never has more energy than its start and the driving force gave it. The tests may allow
+   0.1%, since time moves in steps.
+7. A clock that has too few beats to compare, and ticks evenly at the centering tilt, is given that tilt.
 
 ## Other rules
+- The hand counts a release at each face, so a wheel of 30 teeth has a dial of 60 marks.
 - A tooth is released when the front of its tip passes the end of a face. It's counted once, and the
   hand doesn't go back when the wheel recoils. The hand moves within a microsecond of the moment
   at which the picture shows the tip passing.
@@ -35,6 +27,7 @@
   tick to the next.
 - A limp is the difference between neighboring beats as a share of their sum, rounded up to a hundredth
   of a percent. The average is of those rounded limps, and is rounded up too.
+- Beats are even if no two neighbors differ by more than 1% of their sum.
 - One skip anywhere in the run makes the verdict "skips", unless the clock also stops.
 - A clock has stopped when, since its last release, the wheel has spent three periods of the pendulum
   getting nowhere. Time doesn't count while it's moving forward on a face or dropping free, unless its
@@ -46,9 +39,15 @@
   about 3 degrees. Any other touch is locked, including recoil.
 - Any moment with no touch is dropping free, including the few milliseconds in which the wheel falls
   from the locking corner onto the slanted end.
-- A tilt is looked for only if the beats are uneven, even in a clock that went on to skip or stop. It's
-  given in hundredths of a degree, and replaces the design's tilt. If the clock won't start at the best
-  tilt, part of the turn is suggested.
+- A tilt is looked for only if the beats are uneven or too few to compare, even in a clock that went on
+  to skip or stop. It's given in hundredths of a degree, and replaces the design's tilt.
+- The centering tilt is half of the entry face's depth less half of the exit face's, to the nearest
+  hundredth of a degree.
+- The tilt that's suggested is the first of these at which the clock ticks evenly: the best that a search
+  from its own beats finds, the centering tilt, and the best that the same search finds from there. A
+  clock with beats to compare must also get a smaller limp, both on average and at worst.
+- If none of those will do, a clock with uneven beats gets the first search's best, at which it may still
+  limp. If it won't start at the best tilt, that's part of the turn.
 - The pendulum is let go from the right, with tooth 1 resting on the deeper face. If the catch can't fit
   between the teeth there, the wheel is turned back, and if that doesn't help, the design is refused.
 - The count begins with the tooth that starts out on a face. One that passes the other face before it

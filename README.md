@@ -19,7 +19,11 @@ Build it with `stet build`, which writes tmp/main.
 The clock runs until its swing settles, it stops, or the wheel runs away. That usually takes under a
 second, and about half a minute for a tower clock with a Q of 10,000. A light pendulum that a strong
 drive rattles back and forth can take minutes. The SVG shows four beats around whatever decided the
-verdict, unless `--from` and `--length` say otherwise.
+verdict, unless `--from` and `--length` say otherwise. A film of many turns of the wheel can take hundreds of
+megabytes, and a browser rounds its angles, so there the tolerance holds only for the SVG's own numbers.
+
+A tooth that starts out behind a face isn't a skip, so a face that never holds anything may have its
+first skip left out of the log.
 
 It exits with 0 whatever the verdict, with 2 if the design or an option is refused or the clock can't
 be simulated, and with 1 if the output can't be written.
