@@ -73,6 +73,57 @@ test "a student who turns the catch as the words say gets an even beat" with sce
   })
 }
 
+// The report as far as the end of its advice.
+fn opening(command: Str) -> Text {
+  result = run_command(command)
+  expect result.exit_code == 0
+  result.stdout.cut_text("\n\nThe whole run\n").0
+}
+
+test "a clock that's too far out of beat to start is given a tilt" with scenarios {
+  with_design(`{}`, () => {
+    expect opening("clock.json --tilt 1.8") == """
+      The clock stops.
+      No tooth is released after 0.446 s: the exit face lets go at 1.300°, and the catch turns only to 1.204°.
+
+      There are too few beats to compare.
+
+      Suggestion: turn the catch 1.80° counterclockwise (--tilt 0.00).
+      Run again with that tilt, the limp was 0.06% on average, 0.10% at worst.
+      """
+  })
+}
+
+test "a clock with one face too deep ever to let go is given a tilt" with scenarios {
+  with_design(
+    `{"catch": {"entry": {"depth_degrees": 3.1}, "exit": {"depth_degrees": 0.1}}}`,
+    () => {
+      expect opening("clock.json") == """
+        The clock stops.
+        No tooth is ever released: the entry face lets go at 3.100°, and the catch turns only to 3.001°.
+
+        There are too few beats to compare.
+
+        Suggestion: turn the catch 1.50° clockwise (--tilt 1.50).
+        Run again with that tilt, the limp was 0.05% on average, 0.10% at worst.
+        """
+    },
+  )
+}
+
+test "a clock with too few beats is told when no tilt was found" with scenarios {
+  with_design(`{"drive_newtons": 0.01, "catch": {"tilt_degrees": 1.8}}`, () => {
+    expect opening("clock.json") == """
+      The clock stops.
+      No tooth is released after 0.447 s: the exit face lets go at 1.300°, and the catch turns only to 1.159°.
+
+      There are too few beats to compare.
+
+      No tilt is suggested: none was found that makes the clock tick evenly.
+      """
+  })
+}
+
 test "the SVG shows the stretch and the speed that were asked for" with scenarios {
   with_design(`{}`, () => {
     expect run_command("").exit_code == 0
