@@ -37,6 +37,15 @@ pub fn suggest(original: Run) -> Advice? {
       and not beats.average_within(original.last_beats(), advice.limp.mean)
   }
 
+  // A clock with too few beats is given the centering tilt if it ticks evenly there. If it's set to
+  // that tilt already, it doesn't.
+  spec center = centering_tilt(original.design)
+  claim if original.limp() is none
+      and center != original.design.anchor.tilt_degrees
+      and rerun(original.design, center)?.verdict() == :even {
+    result is some(advice) and identical(advice.degrees, center)
+  }
+
   before = try original.limp()
   if before.is_even() { return none }
 
@@ -78,6 +87,11 @@ fn rerun(design: Design, degrees: Offset) -> Run? {
   run.simulate(design.with_tilt(degrees)) catch _ { none }
 }
 
+// The tilt at which the pendulum has as far to go to lift either face.
+fn centering_tilt(design: Design) -> Offset {
+  as_printed((design.anchor.entry.depth_degrees - design.anchor.exit.depth_degrees) / 2.0)
+}
+
 // The tilt that would center this run's swing between the faces.
 fn estimate(latest: Run) -> Offset? {
   entry = try beats.mean_seconds(latest.last_beats(), :entry)
@@ -95,9 +109,12 @@ fn estimate(latest: Run) -> Offset? {
   )
 }
 
-// Rounds a tilt as the report prints it, so the one that's tried is the one that's suggested.
-// Returns none if it's out of range, or no change.
+// Returns none if the tilt is out of range, or no change.
 fn to_try(exact: F64, instead_of: F64) -> Offset? {
-  degrees = exact.round_to(2)
-  if degrees == instead_of { none } else { Offset.of(degrees + 0.0) }  // The sum turns -0 into 0.
+  degrees = as_printed(exact)
+  if degrees == instead_of { none } else { Offset.of(degrees) }
 }
+
+// Rounds a tilt as the report prints it, so the one that's tried is the one that's suggested. The
+// sum turns -0 into 0.
+fn as_printed(exact: F64) -> F64 { exact.round_to(2) + 0.0 }

@@ -63,3 +63,44 @@ test "however it's started, a clock that a quarter of the right turn would help 
     expect suggest(original) is not none
   }
 }
+
+fn with_depths(entry: F64, exit: F64) -> Design {
+  Design {
+    anchor: Anchor { entry: Face { depth_degrees: entry }, exit: Face { depth_degrees: exit } },
+  }
+}
+
+test "the centering tilt is half of the difference in depth, just as it's printed" {
+  (entry, exit, printed) = each(
+    (1.3, 1.3, "0.00"),
+    (1.3, 1.304, "0.00"),
+    (1.332, 1.3, "0.02"),
+    (1.3, 1.328, "-0.01"),
+    (3.1, 0.1, "1.50"),
+    (15.0, -15.0, "15.00"),
+    (-15.0, 15.0, "-15.00"),
+  )
+  degrees = centering_tilt(with_depths(entry, exit))
+  expect degrees.to_fixed(2) == printed and printed.to_float()?.bits() == degrees.bits()
+}
+
+// With a low Q a run is short. This drive keeps up a swing of about 3 degrees.
+fn quick_clock(center: F64) -> Design {
+  Design {
+    ..with_depths(1.3 + center, 1.3 - center),
+    pendulum: Pendulum { quality: 30.0 },
+    drive_newtons: 0.5,
+  }
+}
+
+test "whichever way it's too far out of beat to start, a sound clock is given the centering tilt" (
+  seed: u32,
+) {
+  set_time_limit(120s)
+  var rng = random.new(seed)
+  center = F64(rng.between(-100, 100)) / 100.0
+  error = (2.2 + rng.float()) * (if rng.chance(0.5) { 1.0 } else { -1.0 })
+  original = run.simulate(quick_clock(center).with_tilt(center + error))
+  expect original.limp() is none
+  expect suggest(original)?.degrees == center
+}
