@@ -92,6 +92,8 @@ fn tilt_words(run: Run, advice: Advice?) -> Text {
     way = if change > 0.0 { "clockwise" } else { "counterclockwise" }
     "Suggestion: turn the catch {change.abs().to_fixed(2)}° {way} (--tilt {found.degrees.to_fixed(2)}).\n"
       + "Run again with that tilt, the limp was {limp_words(found.limp)}.\n"
+  } else if run.limp() is none {
+    "No tilt is suggested: none was found that makes the clock tick evenly.\n"
   } else if run.limp()?.is_even() == false {
     "No tilt is suggested: none was found that keeps the clock going more evenly, with no skips.\n"
   } else {

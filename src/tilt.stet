@@ -17,21 +17,23 @@ pub fn suggest(original: Run) -> Advice? {
       and again.verdict() is :even | :limps
   }
 
-  claim if result is some(advice) {
-    original.limp() is some(before)
-      and advice.limp.mean < before.mean
-      and advice.limp.worst < before.worst
+  claim if result is some(advice) and original.limp() is none {
+    rerun(original.design, advice.degrees)?.verdict() == :even
+  }
+
+  claim if result is some(advice) and original.limp() is some(before) {
+    advice.limp.mean < before.mean and advice.limp.worst < before.worst
   }
 
   // The same, of the beats themselves. The original has a pair that's more uneven than any in the
   // rerun, and its average is over a limit that the rerun's is within.
-  claim if result is some(advice) {
+  claim if result is some(advice) and original.last_beats().size >= 2 {
     rerun(original.design, advice.degrees) is some(again)
       and beats.are_within(again.last_beats(), advice.limp.worst)
       and not beats.are_within(original.last_beats(), advice.limp.worst)
   }
 
-  claim if result is some(advice) {
+  claim if result is some(advice) and original.last_beats().size >= 2 {
     rerun(original.design, advice.degrees) is some(again)
       and beats.average_within(again.last_beats(), advice.limp.mean)
       and not beats.average_within(original.last_beats(), advice.limp.mean)
@@ -44,6 +46,32 @@ pub fn suggest(original: Run) -> Advice? {
       and center != original.design.anchor.tilt_degrees
       and rerun(original.design, center)?.verdict() == :even {
     result is some(advice) and identical(advice.degrees, center)
+  }
+
+  if original.limp() is none { from_center(original) } else { search(original) }
+}
+
+// Returns only a tilt at which the clock ticks evenly.
+fn from_center(original: Run) -> Advice? {
+  degrees = centering_tilt(original.design)
+  if degrees == original.design.anchor.tilt_degrees { return none }  // It would only be repeated.
+
+  centered = try rerun(original.design, degrees)
+  if centered.verdict() == :even { Advice { degrees, limp: try centered.limp() } } else { none }
+}
+
+// Follows a run's uneven beats to the best tilt that it can, at which the clock may still limp.
+fn search(original: Run) -> Advice? {
+  claim if result is some(advice) {
+    rerun(original.design, advice.degrees) is some(again)
+      and again.limp() == advice.limp
+      and again.verdict() is :even | :limps
+  }
+
+  claim if result is some(advice) {
+    original.limp() is some(before)
+      and advice.limp.mean < before.mean
+      and advice.limp.worst < before.worst
   }
 
   before = try original.limp()
