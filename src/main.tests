@@ -124,6 +124,43 @@ test "a clock with too few beats is told when no tilt was found" with scenarios 
   })
 }
 
+test "a clock that limps for a minute and stops is given the tilt at which it's even"
+    with scenarios {
+  design =
+    `{"drive_newtons": 0.02, "catch": {"tilt_degrees": 0.5}, "pendulum": {"start_degrees": 2}}`
+  with_design(design, () => {
+    expect opening("clock.json") == """
+      The clock stops.
+      No tooth is released after 62.049 s: the swing barely clears the exit face, which comes to rest on the tooth's tip.
+
+      The last 60 beats
+        on the entry face  0.7248 s
+        on the exit face   1.2776 s
+        limp               27.58% on average, 33.74% at worst (up to 1.00% is even)
+
+      Suggestion: turn the catch 0.50° counterclockwise (--tilt 0.00).
+      Run again with that tilt, the limp was 0.10% on average, 0.16% at worst.
+      """
+  })
+}
+
+test "a weak clock isn't left limping a hundredth of a degree from even" with scenarios {
+  with_design(`{"drive_newtons": 0.013, "catch": {"tilt_degrees": 0.5}}`, () => {
+    expect opening("clock.json") == """
+      The clock stops.
+      No tooth is released after 98.700 s: the exit face lets go at 1.300°, and the catch turns only to 1.299°.
+
+      The last 60 beats
+        on the entry face  0.7722 s
+        on the exit face   1.2304 s
+        limp               22.83% on average, 32.70% at worst (up to 1.00% is even)
+
+      Suggestion: turn the catch 0.50° counterclockwise (--tilt 0.00).
+      Run again with that tilt, the limp was 0.11% on average, 0.19% at worst.
+      """
+  })
+}
+
 test "the SVG shows the stretch and the speed that were asked for" with scenarios {
   with_design(`{}`, () => {
     expect run_command("").exit_code == 0
