@@ -48,6 +48,17 @@ pub fn suggest(original: Run) -> Advice? {
     result is some(advice) and identical(advice.degrees, center)
   }
 
+  // One with uneven beats isn't left limping if the centering tilt would do.
+  claim if original.limp() is some(before)
+      and not before.is_even()
+      and center != original.design.anchor.tilt_degrees
+      and rerun(original.design, center) is some(centered)
+      and centered.verdict() == :even
+      and centered.limp() is some(limp)
+      and limp.mean < before.mean {
+    result is some(advice) and rerun(original.design, advice.degrees)?.verdict() == :even
+  }
+
   if original.limp() is none { from_center(original) } else { search(original) }
 }
 

@@ -104,3 +104,16 @@ test "whichever way it's too far out of beat to start, a sound clock is given th
   expect original.limp() is none
   expect suggest(original)?.degrees == center
 }
+
+test "however little drive it has to spare, a sound clock that's out of beat is made even" (
+  seed: u32,
+) {
+  set_time_limit(120s)
+  var rng = random.new(seed)
+  center = F64(rng.between(-50, 50)) / 100.0
+  error = (0.2 + 0.4 * rng.float()) * (if rng.chance(0.5) { 1.0 } else { -1.0 })
+  clock = Design { ..quick_clock(center), drive_newtons: 0.08 + 0.01 * rng.float() }
+  expect run.simulate(clock.with_tilt(center)).verdict() == :even
+  advice = advice_for(clock.with_tilt(center + error)) else panic("no tilt was suggested")
+  expect run.simulate(clock.with_tilt(advice.degrees)).verdict() == :even
+}
