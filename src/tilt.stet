@@ -59,16 +59,26 @@ pub fn suggest(original: Run) -> Advice? {
     result is some(advice) and rerun(original.design, advice.degrees)?.verdict() == :even
   }
 
-  if original.limp() is none { from_center(original) } else { search(original) }
+  if original.limp()?.is_even() == true { return none }
+  nearby = search(original)
+  if nearby?.limp.is_even() == true { nearby } else { from_center(original) else nearby }
 }
 
-// Returns only a tilt at which the clock ticks evenly.
+// Returns only a tilt at which the clock ticks evenly, and limps less than it did.
 fn from_center(original: Run) -> Advice? {
   degrees = centering_tilt(original.design)
   if degrees == original.design.anchor.tilt_degrees { return none }  // It would only be repeated.
 
   centered = try rerun(original.design, degrees)
-  if centered.verdict() == :even { Advice { degrees, limp: try centered.limp() } } else { none }
+  if centered.verdict() != :even { return none }
+  advice = Advice { degrees, limp: try centered.limp() }
+  if improves_on(advice.limp, original.limp()) { advice } else { none }
+}
+
+// Any beats are better than too few to compare.
+fn improves_on(limp: Limp, before: Limp?) -> Bool {
+  earlier = before else return true
+  limp.mean < earlier.mean and limp.worst < earlier.worst
 }
 
 // Follows a run's uneven beats to the best tilt that it can, at which the clock may still limp.
@@ -101,10 +111,7 @@ fn search(original: Run) -> Advice? {
 
     degrees = next else break
     if rerun(original.design, degrees) is some(again) and again.limp() is some(limp) {
-      to_beat = best?.limp else before
-      if again.verdict() is :even | :limps
-          and limp.mean < to_beat.mean
-          and limp.worst < to_beat.worst {
+      if again.verdict() is :even | :limps and improves_on(limp, best?.limp else before) {
         best = Advice { degrees, limp }
       }
 
