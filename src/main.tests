@@ -111,6 +111,20 @@ test "a clock with one face too deep ever to let go is given a tilt" with scenar
   )
 }
 
+test "a clock that limps at the centering tilt is given the even one nearby" with scenarios {
+  with_design(`{"catch": {"span_teeth": 7.4, "tilt_degrees": 2}}`, () => {
+    expect opening("clock.json") == """
+      The clock stops.
+      No tooth is released after 0.424 s: the exit face lets go at 1.300°, and the catch turns only to 1.000°.
+
+      There are too few beats to compare.
+
+      Suggestion: turn the catch 2.07° counterclockwise (--tilt -0.07).
+      Run again with that tilt, the limp was 0.05% on average, 0.09% at worst.
+      """
+  })
+}
+
 test "a clock with too few beats is told when no tilt was found" with scenarios {
   with_design(`{"drive_newtons": 0.01, "catch": {"tilt_degrees": 1.8}}`, () => {
     expect opening("clock.json") == """

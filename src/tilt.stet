@@ -64,15 +64,20 @@ pub fn suggest(original: Run) -> Advice? {
   if nearby?.limp.is_even() == true { nearby } else { from_center(original) else nearby }
 }
 
-// Returns only a tilt at which the clock ticks evenly, and limps less than it did.
+// Tries the centering tilt, and then a search from there. Returns only a tilt at which the clock
+// ticks evenly, and limps less than it did.
 fn from_center(original: Run) -> Advice? {
   degrees = centering_tilt(original.design)
   if degrees == original.design.anchor.tilt_degrees { return none }  // It would only be repeated.
 
   centered = try rerun(original.design, degrees)
-  if centered.verdict() != :even { return none }
-  advice = Advice { degrees, limp: try centered.limp() }
-  if improves_on(advice.limp, original.limp()) { advice } else { none }
+  advice = if centered.verdict() == :even {
+    Advice { degrees, limp: try centered.limp() }
+  } else {
+    try search(centered)
+  }
+
+  if advice.limp.is_even() and improves_on(advice.limp, original.limp()) { advice } else { none }
 }
 
 // Any beats are better than too few to compare.
