@@ -59,6 +59,14 @@ pub fn suggest(original: Run) -> Advice? {
     result is some(advice) and rerun(original.design, advice.degrees)?.verdict() == :even
   }
 
+  // The search from the clock's own beats gives way only if it isn't even, and to a tilt that is.
+  claim identical(result, search(original))
+    or (search(original)?.limp.is_even() != true
+      and result is some(advice)
+      and advice.limp.is_even())
+
+  claim if original.limp()?.is_even() == true { result is none }
+
   if original.limp()?.is_even() == true { return none }
   nearby = search(original)
   if nearby?.limp.is_even() == true { nearby } else { from_center(original) else nearby }
@@ -96,6 +104,7 @@ fn search(original: Run) -> Advice? {
 
   claim if result is some(advice) {
     original.limp() is some(before)
+      and not before.is_even()
       and advice.limp.mean < before.mean
       and advice.limp.worst < before.worst
   }

@@ -117,3 +117,38 @@ test "however little drive it has to spare, a sound clock that's out of beat is 
   advice = advice_for(clock.with_tilt(center + error)) else panic("no tilt was suggested")
   expect run.simulate(clock.with_tilt(advice.degrees)).verdict() == :even
 }
+
+test "an even tilt that the clock's own beats lead to comes before the centering tilt" {
+  clock = Design { anchor: Anchor { span_teeth: 7.53 } }
+  expect run.simulate(clock).verdict() == :even
+  expect advice_for(clock.with_tilt(0.6))?.degrees == 0.02
+}
+
+test "a limping clock gets an even tilt that only the search from the center finds" {
+  clock = Design {
+    ..quick_clock(0.0),
+    anchor: Anchor {
+      span_teeth: 7.4,
+      entry: Face { depth_degrees: 0.84, width_mm: 1.2 },
+      exit: Face { depth_degrees: 1.76 },
+    },
+    drive_newtons: 0.093,
+  }
+
+  original = run.simulate(clock.with_tilt(-1.43))
+  expect original.limp() is not none and search(original)?.limp.is_even() != true
+  expect run.simulate(clock.with_tilt(-0.46)).verdict() != :even
+  advice = suggest(original) else panic("no tilt was suggested")
+  expect run.simulate(clock.with_tilt(advice.degrees)).verdict() == :even
+}
+
+test "a clock with too few beats gets no tilt at which it would limp, skip or have no room" {
+  worn = Wheel { worn: [Wear { tooth: 7, shorter_mm: each(0.1, 1.0) }] }
+  original = run.simulate(Design { ..quick_clock(0.0), wheel: worn }.with_tilt(2.5))
+  expect original.limp() is none and rerun(original.design, 0.0)?.verdict() is some(:limps | :skips)
+  expect suggest(original) is none
+
+  wide = run.simulate(Design { pendulum: Pendulum { start_degrees: 8.8 } }.with_tilt(8.0))
+  expect wide.limp() is none and rerun(wide.design, 0.0) is none
+  expect suggest(wide) is none
+}
