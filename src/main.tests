@@ -175,6 +175,20 @@ test "a weak clock isn't left limping a hundredth of a degree from even" with sc
   })
 }
 
+test "a clock that's even until it stops is said to stop, and gets no tilt" with scenarios {
+  with_design(`{"drive_newtons": 0.01152}`, () => {
+    expect opening("clock.json") == """
+      The clock stops.
+      No tooth is released after 535.662 s: the swing barely clears the entry face, which comes to rest on the tooth's tip.
+
+      The last 60 beats
+        on the entry face  1.0018 s
+        on the exit face   1.0020 s
+        limp               0.08% on average, 0.26% at worst (up to 1.00% is even)
+      """
+  })
+}
+
 test "the SVG shows the stretch and the speed that were asked for" with scenarios {
   with_design(`{}`, () => {
     expect run_command("").exit_code == 0
