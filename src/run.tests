@@ -46,6 +46,12 @@ test "a clock that dies slowly isn't taken for one that has settled" {
   expect run.verdict() == :stops and seconds(run.length) > 1000.0
 }
 
+// Its swing settles at 1.302 degrees, which clears the faces' depth.
+test "a clock that's about to catch a face on a tooth's tip isn't said to tick evenly" {
+  set_time_limit(120s)
+  expect simulate(Design { drive_newtons: each(0.011529, 0.01153) }).verdict() == :stops
+}
+
 // The air takes the swing toward a size at which one face falls just short of letting go.
 test "a swing hasn't settled while it's on its way to falling short of either face" (seed: u32) {
   var rng = random.new(seed)
