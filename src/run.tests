@@ -52,6 +52,47 @@ test "a clock that's about to catch a face on a tooth's tip isn't said to tick e
   expect simulate(Design { drive_newtons: each(0.011529, 0.01153) }).verdict() == :stops
 }
 
+// Closes in on the least drive with which the clock isn't said to stop.
+fn with_least_drive(design: Design) -> Design {
+  var low = 0.0, high = 6.0 / design.pendulum.quality
+  for _ in 0..14 {
+    drive_newtons = (low + high) / 2.0
+    if simulate(Design { ..design, drive_newtons }).verdict() == :stops {
+      low = drive_newtons
+    } else {
+      high = drive_newtons
+    }
+  }
+
+  Design { ..design, drive_newtons: high }
+}
+
+// Each clock takes many runs, so there's a fixed number of them.
+test "a clock that's said to tick evenly goes on for 3 Q periods, with the least drive that will do" {
+  set_time_limit(120s)
+  var rng = random.new(each(0..16))
+  center = rng.float() - 0.5
+  design = with_least_drive(Design {
+    wheel: Wheel { inertia_grams: 40.0 + 2000.0 * rng.float() },
+    tooth: Tooth { tip_mm: 0.1 + 0.3 * rng.float() },
+    anchor: Anchor {
+      tilt_degrees: center,
+      entry: Face { depth_degrees: 1.3 + center },
+      exit: Face { depth_degrees: 1.3 - center },
+    },
+    pendulum: Pendulum { quality: 30.0 + 50.0 * rng.float(), start_degrees: 1.6 },
+  })
+
+  run = simulate(design)
+  expect run.verdict() is :even | :limps
+  if run.verdict() == :even {
+    var watch = Watch(design)
+    end = seconds(run.length) + 3.0 * design.pendulum.quality * design.period()
+    while watch.mechanism.time < end and watch.breakdown is none { watch.step() }
+    expect watch.breakdown is none
+  }
+}
+
 // The air takes the swing toward a size at which one face falls just short of letting go.
 test "a swing hasn't settled while it's on its way to falling short of either face" (seed: u32) {
   var rng = random.new(seed)
