@@ -1,7 +1,10 @@
 # Notes
 
 ## Open questions about the spec
-None.
+- **May a verdict change to keep rule 5?** Verdicts were to stay as they are, but with a drive of 0.01153 N
+  the default clock was said to tick evenly, and stops at 888 s. We keep the rule: a clock that's seen to
+  stop in the next 3 Q periods now "stops", and every other keeps its verdict. One that's even nearer to
+  the edge could still stop later than that.
 
 ## Rules that must always hold
 1. No tooth sinks into the catch by more than the stated tolerance, in the simulation or the picture.
@@ -35,6 +38,8 @@ None.
 - A wheel has run away when every tooth skips for a whole turn, and the run ends there.
 - A swing has settled when it has under 0.5% left to change. If it hasn't after about 3 Q periods, the
   report says so, and the verdict is for the beats so far.
+- An even clock is watched for about 3 Q periods more if a swing 1% smaller might not let a tooth's whole
+  tip get past a face. If it stops in that time, that's its verdict. If not, those periods aren't reported.
 - A tooth is pushing while it presses the catch the way the pendulum is going, on a slope of more than
   about 3 degrees. Any other touch is locked, including recoil.
 - Any moment with no touch is dropping free, including the few milliseconds in which the wheel falls

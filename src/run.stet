@@ -43,9 +43,6 @@ pub fn micros(seconds: F64) -> Micros {
 
 pub fn seconds(time: Micros) -> F64 { F64(time) / 1e6 }
 
-// The clock is watched in rounds, each about as long as a turn of the wheel, so that every tooth
-// has its part in each. The air alone takes a swing to its final size with a time constant of Q /
-// pi periods, so 3 Q periods are ample for one that's ever going to settle.
 pub fn simulate(design: Design) -> Run {
   require design.flaw() is none
 
@@ -53,19 +50,39 @@ pub fn simulate(design: Design) -> Run {
   claim if succeeds { result.deepest_sink <= design.tolerance_mm }
 
   var watch = Watch(design)
-  var previous = watch.run_round()
-  rounds = 3 + (3.0 * design.pendulum.quality).to_int_clamped() / design.wheel.teeth
-  for _ in 0..rounds {
-    if watch.breakdown is not none { break }
-    reach = watch.run_round()
-    if watch.breakdown is none and has_settled(design, previous, reach) {
-      return watch.finish(:settled, reach)
+  run = watch.run_until_settled()
+
+  // The least further change could stop such a clock, so it's watched to see if one does.
+  if run.verdict() == :even and barely_clears(design, run.reach) {
+    for _ in 0..max_rounds(design) {
+      reach = watch.run_round()
+      if watch.breakdown is some(ending) { return watch.finish(ending, reach) }
+    }
+  }
+
+  run
+}
+
+// The clock is watched in rounds, each about as long as a turn of the wheel, so that every tooth
+// has its part in each. The air alone takes a swing to its final size with a time constant of Q /
+// pi periods, so 3 Q periods are ample for one that's ever going to settle.
+fn max_rounds(design: Design) -> Int {
+  3 + (3.0 * design.pendulum.quality).to_int_clamped() / design.wheel.teeth
+}
+
+fn Watch.run_until_settled(edit self) -> Run {
+  var previous = @run_round()
+  for _ in 0..max_rounds(@mechanism.design) {
+    if @breakdown is not none { break }
+    reach = @run_round()
+    if @breakdown is none and has_settled(@mechanism.design, previous, reach) {
+      return @finish(:settled, reach)
     }
 
     previous = reach
   }
 
-  watch.finish(watch.breakdown else :unsettled, previous)
+  @finish(@breakdown else :unsettled, previous)
 }
 
 // Whether the change that's still to come is under 0.5% of the swing, and too little to decide
@@ -76,6 +93,21 @@ fn has_settled(design: Design, previous: Reach, latest: Reach) -> Bool {
   to_come <= 0.005 * latest.swing() and Side.all.all(side => {
     to_come <= (latest.withdrawal(side) - design.face(side).depth_degrees).abs() / 2.0
   })
+}
+
+// A face has to stay clear while the whole tip of a tooth gets by, or it comes down on that tip.
+// This is whether a swing that's 1% smaller might not give it the time, with the wheel starting
+// from rest.
+fn barely_clears(design: Design, reach: Reach) -> Bool {
+  tip_seconds = (2.0 * design.tooth.tip_mm / wheel_acceleration(design)).sqrt()
+  kept = (pi * min(tip_seconds / design.period(), 1.0)).cos()
+  margin = reach.swing() * (1.0 - 0.99 * kept)
+  Side.all.any(side => reach.withdrawal(side) - margin <= design.face(side).depth_degrees)
+}
+
+// Of a free wheel's tips, in millimeters per second squared.
+fn wheel_acceleration(design: Design) -> F64 {
+  design.drive_newtons * 1e6 / design.wheel.inertia_grams
 }
 
 type Watch {
@@ -116,7 +148,7 @@ fn is_wheel_under_way(mechanism: Mechanism, phase: Phase) -> Bool {
   design = mechanism.design
   idle = idle_seconds(design)
   headway_mm = if phase == :dropping {
-    design.drive_newtons * 1e6 / design.wheel.inertia_grams * idle * idle / 2.0
+    wheel_acceleration(design) * idle * idle / 2.0
   } else {
     mechanism.speed.wheel * design.wheel.radius_mm * idle
   }

@@ -52,6 +52,17 @@ test "a clock that's about to catch a face on a tooth's tip isn't said to tick e
   expect simulate(Design { drive_newtons: each(0.011529, 0.01153) }).verdict() == :stops
 }
 
+test "a clock that barely clears its faces and goes on is reported as it was when it settled" {
+  set_time_limit(120s)
+  run = simulate(Design { drive_newtons: 0.0116 })
+  expect barely_clears(run.design, run.reach)
+  expect run.verdict() == :even and run.length / 1_000_000 == 600
+}
+
+test "a healthy clock isn't watched any longer" {
+  expect not barely_clears(Design {}, simulate(Design {}).reach)
+}
+
 // Closes in on the least drive with which the clock isn't said to stop.
 fn with_least_drive(design: Design) -> Design {
   var low = 0.0, high = 6.0 / design.pendulum.quality
