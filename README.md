@@ -11,6 +11,7 @@ Build it with `stet build`, which writes tmp/main.
     tmp/main                                   # a healthy clock, saved as clock.svg
     tmp/main examples/limping.json             # limps, and suggests --tilt 0.00
     tmp/main examples/limping.json --tilt 0.00
+    tmp/main --tilt 1.8                        # too far out of beat to start, and suggests --tilt 0.00
     tmp/main examples/recoil.json              # a recoil catch with one face too deep
     tmp/main examples/worn.json -o worn.svg    # a short tooth makes it skip
     tmp/main examples/weak.json                # too little drive, so it stops
@@ -18,9 +19,16 @@ Build it with `stet build`, which writes tmp/main.
 
 The clock runs until its swing settles, it stops, or the wheel runs away. That usually takes under a
 second, and about half a minute for a tower clock with a Q of 10,000. A light pendulum that a strong
-drive rattles back and forth can take minutes. The SVG shows four beats around whatever decided the
-verdict, unless `--from` and `--length` say otherwise. A film of many turns of the wheel can take hundreds of
-megabytes, and a browser rounds its angles, so there the tolerance holds only for the SVG's own numbers.
+drive rattles back and forth can take minutes. An even clock that barely clears a face is watched for
+3 Q periods more, in case it stops.
+
+The SVG shows four beats around whatever decided the verdict, unless `--from` and `--length` say
+otherwise. A film of many turns of the wheel can take hundreds of megabytes, and a browser rounds the
+angles after many turns, so there the tolerance holds only for the SVG's own numbers.
+
+A clock whose beats are uneven, or too few to compare, is run again up to eleven times to find a tilt
+for its catch, and takes that much longer. One that's tried is the *centering tilt*, which is half of
+the entry face's depth less half of the exit face's. The search can still miss an even tilt.
 
 A tooth that starts out behind a face isn't a skip, so a face that never holds anything may have its
 first skip left out of the log.
@@ -62,10 +70,14 @@ The parts are rigid and don't bounce, and the catch is fixed to the pendulum wit
 The proofs are about what a run recorded. None shows that the physics is right, or that a run ends.
 
 **Proved**
-- A tilt is suggested only if the same design, rerun with that tilt, neither skips nor stops, and has
-  a smaller limp both on average and at worst. Both numbers are proved from the times of the ticks in
-  the wheel's last turn, rounded as NOTES.md says. Noticing the ticks, finding a tilt that helps, and
-  printing it with the way to turn are only tested.
+- A tilt is suggested only if the same design, rerun with that tilt, neither skips nor stops. If the
+  clock had too few beats to compare, the rerun ticks evenly. Otherwise it has a smaller limp both on
+  average and at worst. Both numbers are proved from the times of the ticks in the wheel's last turn,
+  rounded as NOTES.md says. A clock with even beats gets no tilt.
+- If a clock isn't at the centering tilt, and ticks evenly when it's rerun there, it's given that tilt
+  if it had too few beats. If its beats were uneven, and limped more on average than that rerun's, it's
+  given a tilt at which it ticks evenly. Noticing the ticks, working out the centering tilt, finding any
+  other, and printing it with the way to turn are only tested.
 - At every moment of the filmed stretch, the dial has just one reading, and that's the number of
   releases recorded by then. Noticing each release, and turning the readings into the needle's angle
   and the SVG's timings, are only tested.
@@ -96,6 +108,10 @@ The proofs are about what a run recorded. None shows that the physics is right, 
   at which the film shows it. Where the count begins is tested on designs from the whole of every range.
 - *Stopping* is a forecast. Clocks that stop within ten periods, from the whole of every range, are run on
   for ten more, and must release nothing.
+- *Going on* is a forecast too. A swing that's shrinking toward less than either face needs must not
+  count as settled. Sixteen clocks are given the least drive with which they don't stop, and those that
+  are said to tick evenly must go on for 3 Q periods more. A clock that's so near the edge may
+  still stop later than that.
 - *The saved SVG* is read back by test/pictures.py, which needs python3. It checks sinking, the hand,
   the skips and the direction of the tilt, for twelve designs on four wheels, both in the first
   seconds and in the default picture.
