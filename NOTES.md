@@ -1,10 +1,11 @@
 # Notes
 
 ## Open questions about the spec
-- **May a verdict change to keep rule 5?** Verdicts were to stay as they are, but with a drive of 0.01153 N
-  the default clock was said to tick evenly, and stops at 888 s. We keep the rule: a clock that's seen to
-  stop in the next 3 Q periods now "stops", and every other keeps its verdict. One that's even nearer to
-  the edge could still stop later than that.
+- **Should short locks be named when the other face has no landings?** Every tooth that lands with too
+  little lock is to be named, but such a clock is to get only the first two reasons. We take it that none
+  of its landings is inspected, so it fails and no tooth is named.
+- **Should a repair repeat a `--tilt` that was given?** It names a tilt only if one was suggested, so we
+  take its options as changes to the same command. If that `--tilt` is left out, the clock may not pass.
 
 ## Rules that must always hold
 1. No tooth sinks into the catch by more than the stated tolerance, in the simulation or the picture.
@@ -17,6 +18,10 @@
 6. The pendulum never has more energy than its start and the driving force gave it. The tests may allow
    0.1%, since time moves in steps.
 7. A clock that has too few beats to compare, and ticks evenly at the centering tilt, is given that tilt.
+8. A clock passes its inspection only if it neither stops nor skips, and every inspected landing has at
+   least 0.20° of lock. Every tooth that lands with less is named.
+9. A repair is given only if the clock really passes when it's rerun with those options.
+10. Inspecting changes nothing else in the report or the picture.
 
 ## Other rules
 - The hand counts a release at each face, so a wheel of 30 teeth has a dial of 60 marks.
@@ -53,6 +58,12 @@
   clock with beats to compare must also get a smaller limp, both on average and at worst.
 - If none of those will do, a clock with uneven beats gets the first search's best, at which it may still
   limp. If it won't start at the best tilt, that's part of the turn.
+- `--deepen` may be any number that leaves both depths from -15 to 15. A refusal names the first face that's
+  out of range, and the depth that it would have.
+- A landing is a tick. Its lock and drop are read at the end of the step in which the tooth first presses.
+- The drop is from the latest release at either face, even a skip.
+- An inspection says "on every tooth" only of all the wheel's teeth. If only some have landed, it lists them.
+- A clock that skips and then stops fails for stopping, as its verdict says, and not for skipping too.
 - The pendulum is let go from the right, with tooth 1 resting on the deeper face. If the catch can't fit
   between the teeth there, the wheel is turned back, and if that doesn't help, the design is refused.
 - The count begins with the tooth that starts out on a face. One that passes the other face before it
