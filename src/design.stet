@@ -144,6 +144,29 @@ pub fn Design.with_tilt(self, degrees: Offset) -> Design {
   Design { ..self, anchor: Anchor { ..@anchor, tilt_degrees: degrees } }
 }
 
+pub data DepthOutOfRange { side: Side, degrees: F64 }
+
+pub DepthOutOfRange is Shown {
+  fn text(self) -> LogLine {
+    "the {@side} face's depth would be {@degrees.round_to(12)}, and must be -15 to 15"
+  }
+}
+
+// Adds to the depth of both faces.
+pub fn Design.deepened(self, degrees: F64) -> Design {
+  entry = @deepened_face(:entry, degrees)
+  exit = @deepened_face(:exit, degrees)
+  Design { ..self, anchor: Anchor { ..@anchor, entry, exit } }
+}
+
+fn Design.deepened_face(self, side: Side, degrees: F64) -> Face {
+  sum = @face(side).depth_degrees + degrees
+
+  // A sum of floats can overshoot the very end of the range, as 1.1 - 16.1 does.
+  depth = Offset.of(sum) else Offset.of(sum.round_to(12))
+  Face { ..@face(side), depth_degrees: depth else fail DepthOutOfRange { side, degrees: sum } }
+}
+
 // The angle from one tooth to the next, in radians.
 pub fn Design.pitch(self) -> F64 { tau / F64(@wheel.teeth) }
 

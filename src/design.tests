@@ -60,3 +60,26 @@ test "wear has to be on a tooth, and leave some of it" {
   wear = Wear { tooth: 2, shorter_mm: 1.0 }
   expect Design { wheel: Wheel { worn: [wear, wear] } }.flaw() == :worn_twice
 }
+
+fn with_depths(entry: Offset, exit: Offset) -> Design {
+  Design {
+    anchor: Anchor {
+      tilt_degrees: 0.5,
+      entry: Face { depth_degrees: entry, width_mm: 1.2 },
+      exit: Face { depth_degrees: exit, lift_degrees: 3.0 },
+    },
+  }
+}
+
+test "deepening adds to both depths, and changes nothing else" {
+  expect with_depths(1.0, 2.0).deepened(0.25) == with_depths(1.25, 2.25)
+  expect with_depths(10.0, 12.0).deepened(-20.0) == with_depths(-10.0, -8.0)
+}
+
+test "a depth may end up at either end of its range, and no further" {
+  expect with_depths(1.1, 1.1).deepened(-16.1) == with_depths(-15.0, -15.0)
+  expect with_depths(-1.1, -1.1).deepened(16.1) == with_depths(15.0, 15.0)
+  expect with_depths(1.0, 2.0).deepened(13.001) fails DepthOutOfRange { side: :exit, .. }
+  expect with_depths(1.0, 2.0).deepened(-16.001) fails DepthOutOfRange { side: :entry, .. }
+  expect Design {}.deepened(each(F64.nan(), F64.infinity(), 1e308)) fails DepthOutOfRange { .. }
+}

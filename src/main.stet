@@ -12,6 +12,7 @@ data Options {
   design: cli.File?,  // a JSON file that describes the clock (default: a healthy one)
   out: cli.File?,  // where to save the SVG (default: clock.svg)
   tilt: Offset?,  // tilt the catch this many degrees clockwise, in place of the design's tilt
+  deepen: F64?,  // add this many degrees to the depth of both faces (may be negative)
   from: Start?,  // start the SVG this far into the run (default: near what decided the verdict)
   length: Length?,  // how much of the run the SVG shows (default: four beats)
   slow: Slowdown?,  // how many times slower it plays (default: about 5 seconds a beat)
@@ -21,6 +22,7 @@ Options is cli.Cli {
   design as "DESIGN"
   out as "-o --out FILE"
   tilt as "--tilt DEGREES"
+  deepen as "--deepen DEGREES"
   from as "--from SECONDS"
   length as "--length SECONDS"
   slow as "--slow TIMES"
@@ -51,7 +53,8 @@ fn read_design(options: Options, out: Path) -> Design {
 data Findings { report: Text, svg: Text }
 
 fn examine(clock: Design, options: Options) -> Findings {
-  outcome = run.simulate(clock)
+  adjusted = if options.deepen is some(degrees) { clock.deepened(degrees) } else { clock }
+  outcome = run.simulate(adjusted)
   window = film.choose_window(
     outcome,
     options.from.map(at => micros(at)),

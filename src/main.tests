@@ -215,3 +215,27 @@ test "an SVG that can't be saved is an error" with scenarios {
     expect result.exit_code == 1 and result.stderr.contains("nowhere")
   })
 }
+
+// The second design has the depths that the first one ends up with.
+test "--deepen changes the report, its reruns and the picture just as deeper faces do"
+    with scenarios {
+  files: List<(Str, [u8])> = [
+    ("clock.json", `{"catch": {"entry": {"depth_degrees": 2}, "exit": {"depth_degrees": 1.5}}}`),
+    ("shallow.json", `{"catch": {"entry": {"depth_degrees": 1.5}, "exit": {"depth_degrees": 1}}}`),
+  ]
+
+  scenarios.run(main, autostart: false, files: files, () => {
+    result = run_command("clock.json --deepen -0.5")
+    expect result.stdout.contains("Run again with that tilt")
+    expect result == run_command("shallow.json -o shallow.svg")
+    expect read_file("clock.svg") == read_file("shallow.svg")
+  })
+}
+
+test "a depth that ends up out of range is refused" with scenarios {
+  with_design(`{}`, () => {
+    expect run_command("clock.json --deepen 14")
+      == refusal("the entry face's depth would be 15.3, and must be -15 to 15")
+    expect read_file("clock.svg") is none
+  })
+}
