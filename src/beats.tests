@@ -1,6 +1,12 @@
 // Beats between ticks that take turns on the two faces, starting with the entry.
 fn at_times(times: [Micros]) -> List<Beat> {
-  between(List.filled_by(times.size, at => Tick { time: times[at], side: Side.all[at % 2] }))
+  between(List.filled_by(times.size, at => Tick {
+    time: times[at],
+    side: Side.all[at % 2],
+    tooth: 1,
+    lock_degrees: 0.8,
+    drop_mm: 0.7,
+  }))
 }
 
 test "a limp needs two beats" {

@@ -41,6 +41,14 @@ pub fn release_angle(design: Design, side: Side, passing: Int) -> F64 {
   side.sign * angle_opposite(end, design.pivot_mm(), radius) - front + F64(passing) * design.pitch()
 }
 
+// The catch's angle at which a face's corner, where its slanted end begins, is on the circle that a
+// tooth's tip travels.
+pub fn unlocking_angle(design: Design, side: Side, index: Int) -> F64 {
+  (radius, _, _) = tip(design, index)
+  (distance, angle) = locking_corner(design, side)
+  side.sign * (angle - angle_opposite(radius, design.pivot_mm(), distance))
+}
+
 // The radius of a tooth's tip, and the bearings of its front and back from where a new tip's front
 // would be. Wear takes the top off, which leaves a lower and wider tip.
 fn tip(design: Design, index: Int) -> (F64, F64, F64) {
@@ -83,11 +91,9 @@ const flat_angle = 0.0174
 // without moving the tooth that rests there.
 fn cut_side(design: Design, side: Side) -> List<Piece> {
   face = design.face(side)
-  locking = design.arm_mm() - side.sign * face.width_mm / 2.0
+  (locking, corner) = locking_corner(design, side)
   back = design.arm_mm() + side.sign * face.width_mm / 2.0
-  depth = face.depth_degrees.to_radians()
-  end = angle_to_tips(design, back) - depth
-  corner = angle_to_tips(design, locking) - depth + face.lift_degrees.to_radians()
+  end = angle_to_tips(design, back) - face.depth_degrees.to_radians()
 
   // The pallet is longer than a tooth, so that it can dip all the way to the rim.
   top = max(corner, end) + 1.2 * design.tooth.height_mm / design.arm_mm()
@@ -108,6 +114,14 @@ fn cut_side(design: Design, side: Side) -> List<Piece> {
     Piece { side, kind: :arm, outline: Outline(arm) },
     Piece { side, kind: :pallet, outline: Outline(pallet) },
   ]
+}
+
+// The distance and angle of the corner between a face's locking part and its slanted end.
+fn locking_corner(design: Design, side: Side) -> (F64, F64) {
+  face = design.face(side)
+  distance = design.arm_mm() - side.sign * face.width_mm / 2.0
+  depth = face.depth_degrees.to_radians()
+  (distance, angle_to_tips(design, distance) - depth + face.lift_degrees.to_radians())
 }
 
 // A spiral whose distance from the pivot grows by the share `spiral` with each radian.

@@ -63,3 +63,21 @@ test "no outline of any design crosses itself" (seed: u32) {
     expect not parts.teeth.any(tooth => crosses_itself(tooth))
   }
 }
+
+test "a new tooth is unlocked one lift before it's let go, and a short one sooner" {
+  design = Design { wheel: Wheel { worn: [Wear { tooth: 7, shorter_mm: 0.35 }] } }
+  side = each(Side.all)
+  withdrawals = [0, 6].map(index => -side.sign * unlocking_angle(design, side, index).to_degrees())
+  expect withdrawals[0].is_near(1.3 - 2.0, 1e-9)
+
+  // At the end of a 20 mm arm, 0.35 mm is about a degree.
+  expect withdrawals[1].is_near(1.3 - 2.0 - 1.0, 0.05)
+}
+
+test "every tooth of any design has an angle at which it's unlocked" (seed: u32) {
+  var rng = random.new(seed)
+  design = any_design(edit rng)
+  for index in 0..design.wheel.teeth {
+    expect Side.all.all(side => unlocking_angle(design, side, index).is_finite())
+  }
+}

@@ -190,6 +190,7 @@ fn Watch.step(edit self) {
   @tally.observe(@mechanism.design, Sight {
     time,
     wheel: @mechanism.pose.wheel,
+    anchor: @mechanism.pose.anchor,
     anchor_speed: @mechanism.speed.anchor,
     pressed: step.pressed,
   })

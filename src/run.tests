@@ -1,6 +1,7 @@
 import math { tau }
 import random
 import ./design { Anchor, Face, Pendulum, Tooth, Wear, Wheel }
+import ./outline
 import ./parts { Parts }
 import ./samples { any_design, likely_design, unheld_design }
 import ./tally { Release }
@@ -244,6 +245,27 @@ fn filmed_passings(run: Run) -> List<F64> {
   times
 }
 
+// Finds a lock from the outlines alone, by turning the catch until its corner is on the tip's
+// circle.
+fn measure_lock(mechanism: Mechanism, side: Side, tooth: Int) -> F64 {
+  parts = mechanism.parts
+  pallet = parts.pieces.first_where(piece => piece.side == side and piece.kind == :pallet)
+  corners = pallet?.outline.corners else panic("each side has a pallet")
+
+  // The slanted end joins the outline's first corner to its last, and teeth leave by the other one.
+  ends = [corners[0], corners[corners.size - 1]]
+  corner = ends.min_by(at => side.sign * at.length()) else panic("no corners")
+  radius = parts.teeth[tooth - 1].corners[2].length()
+  var inside = -(corner.x.atan2(corner.y) - mechanism.pose.anchor).abs(), outside = inside + pi
+  for _ in 0..50 {
+    middle = (inside + outside) / 2.0
+    place = parts.pivot + corner.rotate(outline.turn(mechanism.pose.anchor - side.sign * middle))
+    if place.length() < radius { inside = middle } else { outside = middle }
+  }
+
+  inside.to_degrees()
+}
+
 // A plain model of the tally, from the rules in NOTES.md. It watches a mechanism of its own.
 fn watch_plainly(design: Design, length: Micros) -> Log {
   var mechanism = Mechanism(design), log = Log {}, swing = 0, direction = 0.0
@@ -262,7 +284,16 @@ fn watch_plainly(design: Design, length: Micros) -> Log {
       tooth = turn[next % turn.size].tooth
       if found.tooth == tooth - 1 and not held.has((found.side, tooth)) {
         held.add((found.side, tooth))
-        if not log.releases.is_empty() { log.ticks.push(Tick { time, side: found.side }) }
+        if log.releases.is_empty() { continue }
+        latest = log.releases.size - 1
+        released_at = turn[latest % turn.size].wheel + tau * F64(latest / turn.size)
+        log.ticks.push(Tick {
+          time,
+          side: found.side,
+          tooth,
+          lock_degrees: measure_lock(mechanism, found.side, tooth),
+          drop_mm: (mechanism.pose.wheel - released_at) * mechanism.parts.radius,
+        })
       }
     }
 
@@ -295,7 +326,13 @@ fn watch_plainly(design: Design, length: Micros) -> Log {
 
 // The model finds each angle by other arithmetic, so a time may round the other way.
 fn Log.check(self, run: Run) {
-  expect run.ticks == @ticks and run.ledger.releases.size == @releases.size
+  expect run.ticks.size == @ticks.size and run.ledger.releases.size == @releases.size
+  for at, tick in run.ticks {
+    expect tick.lock_degrees.is_near(@ticks[at].lock_degrees, 1e-6)
+    expect tick.drop_mm.is_near(@ticks[at].drop_mm, 1e-6)
+    expect tick == Tick { ..@ticks[at], lock_degrees: tick.lock_degrees, drop_mm: tick.drop_mm }
+  }
+
   for at, release in run.ledger.releases {
     expect (release.time - @releases[at].time).abs() <= 1
     expect release == Release { ..@releases[at], time: release.time }

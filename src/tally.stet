@@ -1,7 +1,7 @@
 // Counts the teeth that get past the catch, and tells a skip from a proper release.
 import ./contact { Contact }
 import ./design { Design, Side }
-import ./parts { release_angle }
+import ./parts { release_angle, unlocking_angle }
 
 // Microseconds since the pendulum was let go.
 pub type Micros = Int
@@ -10,7 +10,13 @@ pub type Micros = Int
 pub data Release { time: Micros, side: Side, tooth: Int, swing: Int, was_held: Bool, is_skip: Bool }
 
 // The sound of a tooth landing on a face.
-pub data Tick { time: Micros, side: Side }
+pub data Tick {
+  time: Micros,
+  side: Side,
+  tooth: Int,
+  lock_degrees: F64,  // How far the catch has yet to turn before the slanted end comes to the tip.
+  drop_mm: F64,       // How far the wheel has turned since the latest release, at its full radius.
+}
 
 pub spec fn are_in_order(releases: [Release]) -> Bool {
   every i in 0..releases.size {
@@ -123,6 +129,20 @@ fn Gate.is_touched(self, design: Design, contacts: [Contact]) -> Bool {
   contacts.any(found => found.side == @side and found.tooth == @awaited(design))
 }
 
+// The awaited tooth's landing, which is seen at the end of a step.
+fn Gate.tick(self, design: Design, sight: Sight, released_at: F64) -> Tick {
+  index = @awaited(design)
+  Tick {
+    time: sight.time,
+    side: @side,
+    tooth: index + 1,
+    lock_degrees: (
+      @side.sign * (sight.anchor - unlocking_angle(design, @side, index))
+    ).to_degrees(),
+    drop_mm: (sight.wheel - released_at) * design.wheel.radius_mm,
+  }
+}
+
 fn Gate.let_pass(edit self, design: Design) {
   passed = @passings.pop_front() else panic("a wheel has teeth")
   @passings.push_back(passed + design.wheel.teeth)
@@ -136,6 +156,7 @@ pub type Tally {
   pub readonly ticks: List<Tick> = [],
   gates: [Gate; 2],
   direction: F64 = 0.0,
+  released_at: F64? = none,  // The wheel's angle at the latest release.
 
   // At the start of the step.
   time: Micros = 0,
@@ -158,7 +179,7 @@ pub fn Tally.new(design: Design, wheel: F64, touching: [Contact]) -> Tally {
 }
 
 // What the clock is doing at the end of a step.
-pub data Sight { time: Micros, wheel: F64, anchor_speed: F64, pressed: [Contact] }
+pub data Sight { time: Micros, wheel: F64, anchor: F64, anchor_speed: F64, pressed: [Contact] }
 
 pub fn Tally.observe(edit self, design: Design, sight: Sight) {
   if sight.anchor_speed * @direction < 0.0 { @ledger.turn_around() }
@@ -169,7 +190,7 @@ pub fn Tally.observe(edit self, design: Design, sight: Sight) {
       gate.is_held = true
 
       // The first tooth is taken to start out on its face, so it makes no sound.
-      if not @ledger.releases.is_empty() { @ticks.push(Tick { time: sight.time, side: gate.side }) }
+      if @released_at is some(wheel) { @ticks.push(gate.tick(design, sight, wheel)) }
     }
   }
 
@@ -184,6 +205,7 @@ pub fn Tally.observe(edit self, design: Design, sight: Sight) {
     // A clockwise swing dips the exit face among the teeth, and lifts the entry face out.
     is_returning = gate.side.sign == @direction
     @ledger.record(@time + wait, gate.side, gate.awaited(design) + 1, gate.is_held, is_returning)
+    @released_at = gate.opens_at
     gate.let_pass(design)
   }
 

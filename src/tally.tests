@@ -16,13 +16,13 @@ fn Tally.hold(edit self, side: Side, tooth: Int, anchor_speed: F64) {
     can_press: true,
   }
 
-  @observe(clock, Sight { time: 0, wheel: -9.0, anchor_speed, pressed: [contact] })
+  @observe(clock, Sight { time: 0, wheel: -9.0, anchor: 0.0, anchor_speed, pressed: [contact] })
 }
 
 // Turns the wheel to this many half teeth past its first release.
 fn Tally.turn_to(edit self, halves: F64) {
   wheel = release_angle(clock, :entry, 0) + halves * clock.pitch() / 2.0
-  @observe(clock, Sight { time: 0, wheel, anchor_speed: 0.0, pressed: [] })
+  @observe(clock, Sight { time: 0, wheel, anchor: 0.0, anchor_speed: 0.0, pressed: [] })
 }
 
 fn Tally.log(self) -> List<(Side, Int, Bool)> {
