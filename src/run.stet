@@ -16,6 +16,7 @@ pub data Run {
   ledger: Ledger,
   ticks: List<Tick>,
   knocks: List<Micros>,
+  last_rim_press: Micros?,  // When the catch last pressed on the wheel's rim, however gently.
   track: Track,
   reach: Reach,  // In the last round, or if the clock stopped, since its last release.
   deepest_sink: F64,
@@ -115,6 +116,7 @@ type Watch {
   tally: Tally,
   track: Track,
   knocks: List<Micros> = [],
+  last_rim_press: Micros? = none,
   deepest_sink: F64 = 0.0,
   since_release: Reach = no_reach,
   stalled_seconds: F64 = 0.0,  // Since the last release.
@@ -206,6 +208,7 @@ fn Watch.step(edit self) {
 
   @since_release = @since_release.including(@mechanism.pose.anchor.to_degrees())
   if step.is_knock { @knocks.push(time) }
+  if step.pressed.any(found => found.tooth is none) { @last_rim_press = time }
   proof motion.stays_within_tolerance(@mechanism)
   @deepest_sink = max(@deepest_sink, contact.sink(@mechanism.contacts))
   @breakdown = breakdown(@mechanism.design, @tally.ledger, @stalled_seconds)
@@ -227,6 +230,7 @@ fn Watch.finish(self, ending: Ending, reach: Reach) -> Run {
     ledger: @tally.ledger,
     ticks: @tally.ticks,
     knocks: @knocks,
+    last_rim_press: @last_rim_press,
     track: @track,
     reach: if ending == :stopped { @since_release } else { reach },
     deepest_sink: @deepest_sink,

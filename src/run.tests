@@ -132,6 +132,19 @@ test "faces too wide to leave any drop jam the clock" {
   expect run.verdict() == :stops and not run.knocks.is_empty()
 }
 
+test "a press on the rim is noticed, even if it's too gentle to be a knock" {
+  run = simulate(Design { tooth: Tooth { height_mm: 1.54 } })
+  watch_plainly(run.design, run.length).check(run)
+  pressed = run.last_rim_press else panic("the rim was never pressed")
+  expect run.knocks.all(knock => knock < 1_000_000) and pressed > run.length - 2_000_000
+
+  parts = Parts(run.design)
+  anchor = track.pose_at(run.track.frames, seconds(pressed)).anchor
+  center = (-parts.pivot).rotate(outline.turn(-anchor))
+  expect parts.pieces.any(piece => piece.outline.nearness(center).distance.is_near(parts.rim, 0.01))
+  expect simulate(Design {}).last_rim_press is none
+}
+
 test "a worn tooth skips on every turn, and the count gains just what was logged" {
   run = simulate(Design { wheel: Wheel { worn: [Wear { tooth: 7, shorter_mm: 1.0 }] } })
   expect run.verdict() == :skips
@@ -219,7 +232,7 @@ test "the count begins with the tooth that rests on a face, or else with the fir
   }
 }
 
-data Log { releases: List<Release> = [], ticks: List<Tick> = [] }
+data Log { releases: List<Release> = [], ticks: List<Tick> = [], last_rim_press: Micros? = none }
 
 // Those in the turn that begins with the first tooth to be counted.
 fn first_turn(mechanism: Mechanism) -> List<Passing> {
@@ -279,6 +292,7 @@ fn watch_plainly(design: Design, length: Micros) -> Log {
     if mechanism.speed.anchor != 0.0 { direction = mechanism.speed.anchor }
 
     for found in pressed {
+      if found.tooth is none { log.last_rim_press = time }
       var next = log.releases.size
       while turn[next % turn.size].side != found.side { next += 1 }
       tooth = turn[next % turn.size].tooth
@@ -327,6 +341,7 @@ fn watch_plainly(design: Design, length: Micros) -> Log {
 // The model finds each angle by other arithmetic, so a time may round the other way.
 fn Log.check(self, run: Run) {
   expect run.ticks.size == @ticks.size and run.ledger.releases.size == @releases.size
+  expect run.last_rim_press == @last_rim_press
   for at, tick in run.ticks {
     expect tick.lock_degrees.is_near(@ticks[at].lock_degrees, 1e-6)
     expect tick.drop_mm.is_near(@ticks[at].drop_mm, 1e-6)
