@@ -1,0 +1,85 @@
+// Checks a run's locks, drops and swing, as a repairer would.
+import ./design { Side }
+import ./run { Run }
+import ./tally { Tick }
+
+// Any less lock or spare swing is too little.
+const least_degrees = 0.2
+
+// There are no measures if a face had no landing to inspect.
+pub data Inspection { measures: Measures?, faults: List<Fault> }
+
+pub data Measures {
+  landings: Int,
+  least_lock: BothFaces,    // In degrees.
+  least_drop: BothFaces,    // In millimeters.
+  spare_swing: BothFaces?,  // In degrees. A clock that stopped or ran away has none.
+}
+
+pub data BothFaces { entry: F64, exit: F64 }
+
+pub type Fault =
+  | stops
+  | skips
+  | little_lock(side: Side, teeth: List<Int>)
+  | little_swing(Side)
+  | touches_rim
+
+pub fn Inspection.passes(self) -> Bool { @measures is not none and @faults.is_empty() }
+
+pub fn inspect(run: Run) -> Inspection {
+  var faults: List<Fault> = match run.verdict() {
+    :stops => [:stops]
+    :skips => [:skips]
+    :even | :limps => []
+  }
+
+  landings = run.ticks.last_items(2 * run.design.wheel.teeth)
+  measures = measure(run, landings) else return Inspection { measures: none, faults }
+  faults += lock_fault(landings, :entry) + lock_fault(landings, :exit)
+  if measures.spare_swing is some(spare) {
+    if is_too_little(spare.entry) { faults.push(:little_swing(:entry)) }
+    if is_too_little(spare.exit) { faults.push(:little_swing(:exit)) }
+  }
+
+  if run.last_rim_press is some(time) and time >= landings[0].time { faults.push(:touches_rim) }
+  Inspection { measures, faults }
+}
+
+// It's put this way round so that what isn't a number can't pass.
+fn is_too_little(degrees: F64) -> Bool { not (degrees >= least_degrees) }
+
+fn measure(run: Run, landings: [Tick]) -> Measures? {
+  Measures {
+    landings: landings.size,
+    least_lock: try least(landings, tick => tick.lock_degrees),
+    least_drop: try least(landings, tick => tick.drop_mm),
+    spare_swing: spare_swing(run),
+  }
+}
+
+// Returns none if a face has no landing.
+fn least(landings: [Tick], amount: fn(Tick) -> F64) -> BothFaces? {
+  BothFaces {
+    entry: try landings.filter(tick => tick.side == :entry).map(amount).min(),
+    exit: try landings.filter(tick => tick.side == :exit).map(amount).min(),
+  }
+}
+
+fn spare_swing(run: Run) -> BothFaces? {
+  if run.ending is :stopped | :ran_away { return none }
+  BothFaces {
+    entry: run.reach.withdrawal(:entry) - run.design.anchor.entry.depth_degrees,
+    exit: run.reach.withdrawal(:exit) - run.design.anchor.exit.depth_degrees,
+  }
+}
+
+// The list is empty if the face has enough lock on every tooth.
+fn lock_fault(landings: [Tick], side: Side) -> List<Fault> {
+  var teeth = landings
+    .filter(tick => tick.side == side and is_too_little(tick.lock_degrees))
+    .map(tick => tick.tooth)
+  teeth.sort()
+  teeth.dedup()
+  if teeth.is_empty() { [] } else { [:little_lock(side, teeth)] }
+}
