@@ -2,6 +2,7 @@ import cli
 import io
 import ./design { Design, Offset }
 import ./film
+import ./inspection
 import ./picture
 import ./report
 import ./run { micros }
@@ -13,6 +14,7 @@ data Options {
   out: cli.File?,  // where to save the SVG (default: clock.svg)
   tilt: Offset?,  // tilt the catch this many degrees clockwise, in place of the design's tilt
   deepen: F64?,  // add this many degrees to the depth of both faces (may be negative)
+  inspect: Bool,  // end the report by checking the locks, the drops and the swing
   from: Start?,  // start the SVG this far into the run (default: near what decided the verdict)
   length: Length?,  // how much of the run the SVG shows (default: four beats)
   slow: Slowdown?,  // how many times slower it plays (default: about 5 seconds a beat)
@@ -23,6 +25,7 @@ Options is cli.Cli {
   out as "-o --out FILE"
   tilt as "--tilt DEGREES"
   deepen as "--deepen DEGREES"
+  inspect as "--inspect"
   from as "--from SECONDS"
   length as "--length SECONDS"
   slow as "--slow TIMES"
@@ -62,10 +65,12 @@ fn examine(clock: Design, options: Options) -> Findings {
   )
   shown = film.shoot(outcome, window)
   slowdown = options.slow else (10.0 / clock.period()).ceil()
-  Findings {
-    report: report.write(outcome, tilt.suggest(outcome), shown),
-    svg: picture.draw(outcome, shown, slowdown).xml(),
+  var text = report.write(outcome, tilt.suggest(outcome), shown)
+  if options.inspect {
+    text += "\n" + report.inspection_words(outcome, inspection.inspect(outcome))
   }
+
+  Findings { report: text, svg: picture.draw(outcome, shown, slowdown).xml() }
 }
 
 fn main() -> u8 {

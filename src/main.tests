@@ -239,3 +239,120 @@ test "a depth that ends up out of range is refused" with scenarios {
     expect read_file("clock.svg") is none
   })
 }
+
+// What --inspect adds after a blank line. It has to leave the rest of the report and the picture
+// alone.
+fn inspected(command: Str) -> Text {
+  plain = run_command("{command} -o plain.svg")
+  result = run_command("{command} --inspect")
+  expect plain.exit_code == 0 and result.exit_code == 0 and result.stderr == ""
+  expect read_file("clock.svg") is some(svg) and read_file("plain.svg") == svg
+  result.stdout.strip_prefix("{plain.stdout}\n") else panic("inspecting changed the report")
+}
+
+test "a healthy clock passes its inspection" with scenarios {
+  with_design(`{}`, () => {
+    expect inspected("clock.json") == """
+      Inspection of the last 60 landings
+        least lock         entry 0.80°, exit 0.80°
+        least drop         entry 0.69 mm, exit 0.69 mm
+        spare swing        entry 1.83°, exit 1.83°
+      It passes.
+
+      """
+  })
+}
+
+test "an even clock whose teeth land on the slanted ends fails" with scenarios {
+  with_design(`{}`, () => {
+    expect inspected("clock.json --deepen -0.9") == """
+      Inspection of the last 60 landings
+        least lock         entry -1.08°, exit -1.08°
+        least drop         entry 1.44 mm, exit 1.39 mm
+        spare swing        entry 0.73°, exit 0.73°
+      It fails.
+        The entry face has too little lock on every tooth.
+        The exit face has too little lock on every tooth.
+
+      """
+  })
+}
+
+test "a short tooth spoils its own lock, and that of the next to land" with scenarios {
+  with_design(`{"wheel": {"worn": [{"tooth": 7, "shorter_mm": 0.33}]}}`, () => {
+    expect inspected("clock.json") == """
+      Inspection of the last 60 landings
+        least lock         entry -0.10°, exit -0.16°
+        least drop         entry 0.68 mm, exit 0.69 mm
+        spare swing        entry 1.81°, exit 1.81°
+      It fails.
+        The entry face has too little lock on teeth 7, 15.
+        The exit face has too little lock on teeth 7, 30.
+
+      """
+  })
+}
+
+test "a weak clock fails for too little spare swing" with scenarios {
+  with_design(`{"drive_newtons": 0.014}`, () => {
+    expect inspected("clock.json") == """
+      Inspection of the last 60 landings
+        least lock         entry 0.68°, exit 0.68°
+        least drop         entry 0.69 mm, exit 0.69 mm
+        spare swing        entry 0.12°, exit 0.12°
+      It fails.
+        The entry face has too little spare swing.
+        The exit face has too little spare swing.
+
+      """
+  })
+}
+
+test "a clock that's too far out of beat to start has too few landings to inspect" with scenarios {
+  with_design(`{}`, () => {
+    expect inspected("clock.json --tilt 1.8") == """
+      There are too few landings to inspect.
+      It fails.
+        The clock stops.
+
+      """
+  })
+}
+
+test "a clock that stops has no spare swing" with scenarios {
+  with_design(`{"drive_newtons": 0.0108}`, () => {
+    expect inspected("clock.json") == """
+      Inspection of the last 60 landings
+        least lock         entry 0.58°, exit 0.58°
+        least drop         entry 0.69 mm, exit 0.69 mm
+      It fails.
+        The clock stops.
+
+      """
+  })
+}
+
+test "a catch that touches the rim fails" with scenarios {
+  with_design(`{"tooth": {"height_mm": 1.54}}`, () => {
+    expect inspected("clock.json") == """
+      Inspection of the last 60 landings
+        least lock         entry 0.79°, exit 0.79°
+        least drop         entry 0.69 mm, exit 0.69 mm
+        spare swing        entry 1.66°, exit 1.66°
+      It fails.
+        The catch touches the wheel's rim.
+
+      """
+  })
+}
+
+test "a clock that skips fails, and its inspection comes after the log" with scenarios {
+  with_design(`{}`, () => {
+    expect inspected("clock.json --deepen -6.3") == """
+      There are too few landings to inspect.
+      It fails.
+        The clock skips.
+
+      """
+  })
+}

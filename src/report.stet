@@ -2,6 +2,7 @@
 import ./beats { Limp }
 import ./design { Side }
 import ./film { Film }
+import ./inspection { BothFaces, Fault, Inspection, Measures }
 import ./run { Run, seconds }
 import ./tally { Micros, Release }
 import ./tilt { Advice }
@@ -141,6 +142,53 @@ fn skip_line(skip: Release, previous: Release?) -> Text {
   }
 
   row(time(skip.time), "tooth {skip.tooth} passed the {skip.side} face {how}{after}")
+}
+
+pub fn inspection_words(run: Run, found: Inspection) -> Text {
+  var text = if found.measures is some(measures) {
+    measure_rows(measures)
+  } else {
+    "There are too few landings to inspect.\n"
+  }
+
+  text += if found.passes() { "It passes.\n" } else { "It fails.\n" }
+  for fault in found.faults { text += "  {fault_words(run, fault)}\n" }
+  text
+}
+
+fn measure_rows(measures: Measures) -> Text {
+  var text = "Inspection of the last {measures.landings} landings\n"
+    + row("least lock", both_faces(measures.least_lock, "°"))
+    + row("least drop", both_faces(measures.least_drop, " mm"))
+  if measures.spare_swing is some(spare) { text += row("spare swing", both_faces(spare, "°")) }
+  text
+}
+
+fn both_faces(amounts: BothFaces, unit: Str) -> Text {
+  "entry {rounded_down(amounts.entry)}{unit}, exit {rounded_down(amounts.exit)}{unit}"
+}
+
+type Hundredths = Decimal(2)
+
+// Multiplying by 100 first could round a lock that's just too little up to 0.20.
+fn rounded_down(amount: F64) -> Hundredths {
+  Hundredths.from_float(amount, :floor) else panic("a run's measures are finite")
+}
+
+fn fault_words(run: Run, fault: Fault) -> Text {
+  match fault {
+    :stops => "The clock stops."
+    :skips => "The clock skips."
+    :little_lock(side, teeth) => "The {side} face has too little lock on {tooth_list(run, teeth)}."
+    :little_swing(side) => "The {side} face has too little spare swing."
+    :touches_rim => "The catch touches the wheel's rim."
+  }
+}
+
+fn tooth_list(run: Run, teeth: [Int]) -> Text {
+  if teeth.size == run.design.wheel.teeth { return "every tooth" }
+  if teeth is [only] { return "tooth {only}" }
+  "teeth {teeth.map(tooth => "{tooth}").join(", ")}"
 }
 
 fn row(label: Str, value: Str) -> Text { "  {label.pad_end(18)} {value}\n" }

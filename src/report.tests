@@ -51,3 +51,26 @@ test "the log has a line for every skip" {
     expect lines[at].contains("tooth {skip.tooth} passed the {skip.side} face")
   }
 }
+
+test "a measure is rounded down to a hundredth" {
+  (amount, printed) = each(
+    (0.809, "0.80"),
+    (0.29, "0.29"),
+    ((0.2).nextafter(0.0), "0.19"),
+    (-0.151, "-0.16"),
+    (-1e-300, "-0.01"),
+    (-0.0, "0.00"),
+    (12.0, "12.00"),
+  )
+  expect "{rounded_down(amount)}" == printed
+}
+
+test "teeth are listed unless the whole wheel has too little lock" {
+  outcome = run.simulate(design.parse(`{"drive_newtons": 0}`))
+  all = List.filled_by(30, index => index + 1)
+  expect fault_words(outcome, :little_lock(:exit, [7]))
+    == "The exit face has too little lock on tooth 7."
+  expect tooth_list(outcome, [7, 15]) == "teeth 7, 15"
+  expect tooth_list(outcome, all[1..]).starts_with("teeth 2, 3, 4, ")
+  expect tooth_list(outcome, all) == "every tooth"
+}
