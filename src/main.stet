@@ -4,6 +4,7 @@ import ./design { Design, Offset }
 import ./film
 import ./inspection
 import ./picture
+import ./repair
 import ./report
 import ./run { micros }
 import ./tilt
@@ -14,7 +15,7 @@ data Options {
   out: cli.File?,  // where to save the SVG (default: clock.svg)
   tilt: Offset?,  // tilt the catch this many degrees clockwise, in place of the design's tilt
   deepen: F64?,  // add this many degrees to the depth of both faces (may be negative)
-  inspect: Bool,  // end the report by checking the locks, the drops and the swing
+  inspect: Bool,  // end the report by checking the locks, drops and swing, and look for a repair
   from: Start?,  // start the SVG this far into the run (default: near what decided the verdict)
   length: Length?,  // how much of the run the SVG shows (default: four beats)
   slow: Slowdown?,  // how many times slower it plays (default: about 5 seconds a beat)
@@ -65,9 +66,14 @@ fn examine(clock: Design, options: Options) -> Findings {
   )
   shown = film.shoot(outcome, window)
   slowdown = options.slow else (10.0 / clock.period()).ceil()
-  var text = report.write(outcome, tilt.suggest(outcome), shown)
+  advice = tilt.suggest(outcome)
+  var text = report.write(outcome, advice, shown)
   if options.inspect {
-    text += "\n" + report.inspection_words(outcome, inspection.inspect(outcome))
+    found = inspection.inspect(outcome)
+    text += "\n" + report.inspection_words(outcome, found)
+    if not found.passes() {
+      text += report.repair_words(repair.find(clock, advice?.degrees))
+    }
   }
 
   Findings { report: text, svg: picture.draw(outcome, shown, slowdown).xml() }

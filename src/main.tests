@@ -1,5 +1,6 @@
 // These tests run the real main on a simulated machine.
-import server/scenarios { CommandResult, read_file, run_command }
+import random
+import server/scenarios { CommandResult, read_file, run_command, write_file }
 
 fn with_design(text: Str, scene: fn()) {
   scenarios.run(main, autostart: false, files: [("clock.json", text)], scene)
@@ -273,6 +274,7 @@ test "an even clock whose teeth land on the slanted ends fails" with scenarios {
       It fails.
         The entry face has too little lock on every tooth.
         The exit face has too little lock on every tooth.
+      Repair: it passes with --deepen 0.0.
 
       """
   })
@@ -288,6 +290,7 @@ test "a short tooth spoils its own lock, and that of the next to land" with scen
       It fails.
         The entry face has too little lock on teeth 7, 15.
         The exit face has too little lock on teeth 7, 30.
+      Repair: it passes with --deepen 0.2.
 
       """
   })
@@ -303,6 +306,7 @@ test "a weak clock fails for too little spare swing" with scenarios {
       It fails.
         The entry face has too little spare swing.
         The exit face has too little spare swing.
+      Repair: it passes with --deepen -0.1.
 
       """
   })
@@ -314,6 +318,7 @@ test "a clock that's too far out of beat to start has too few landings to inspec
       There are too few landings to inspect.
       It fails.
         The clock stops.
+      Repair: it passes with --deepen 0.0 --tilt 0.00.
 
       """
   })
@@ -327,6 +332,7 @@ test "a clock that stops has no spare swing" with scenarios {
         least drop         entry 0.69 mm, exit 0.69 mm
       It fails.
         The clock stops.
+      No repair was found within 1.0° of depth.
 
       """
   })
@@ -341,6 +347,7 @@ test "a catch that touches the rim fails" with scenarios {
         spare swing        entry 1.66°, exit 1.66°
       It fails.
         The catch touches the wheel's rim.
+      Repair: it passes with --deepen -0.3 --tilt 0.05.
 
       """
   })
@@ -352,7 +359,60 @@ test "a clock that skips fails, and its inspection comes after the log" with sce
       There are too few landings to inspect.
       It fails.
         The clock skips.
+      Repair: it passes with --deepen 0.0.
 
       """
   })
+}
+
+test "a repair keeps the tilt that the clock ran with, and doesn't name it" with scenarios {
+  with_design(
+    `{"catch": {"entry": {"depth_degrees": 2.5}, "exit": {"depth_degrees": -1.3}}}`,
+    () => {
+      expect inspected("clock.json --tilt 1.9").ends_with("Repair: it passes with --deepen 0.4.\n")
+      expect inspected("clock.json --tilt 1.9 --deepen 0.3").contains("It fails.")
+      expect inspected("clock.json --tilt 1.9 --deepen 0.4").ends_with("It passes.\n")
+    },
+  )
+}
+
+// With a low Q a run is short. These clocks are out of beat, worn, weak, too deep or too shallow.
+fn faulty_design(edit rng: random.Rng) -> Text {
+  worn = if rng.chance(0.3) {
+    "\{\"tooth\": 7, \"shorter_mm\": {0.1 + 0.4 * rng.float()}}"
+  } else {
+    ""
+  }
+
+  """
+    \{
+      "wheel": \{"worn": [{worn}]},
+      "tooth": \{"height_mm": {1.5 + rng.float()}},
+      "catch": \{"entry": \{"depth_degrees": {0.4 + rng.float()}}, "exit": \{"depth_degrees": {0.4 + rng.float()}}},
+      "pendulum": \{"quality": 20, "start_degrees": 2.5},
+      "drive_newtons": {0.1 + 0.7 * rng.float()}
+    }
+    """
+}
+
+test "a student who reruns a clock with its repair sees it pass" with scenarios {
+  set_time_limit(120s)
+  var rng = random.new(0), repairs = List<Text>()
+  with_design(`{}`, () => {
+    for _ in 0..10 {
+      write_file("clock.json", faulty_design(edit rng))
+      (tilt, deepen) = (0.6 * rng.float() - 0.3, 1.5 * rng.float() - 1.2)
+      said = inspected("clock.json --tilt {tilt} --deepen {deepen}")
+      expect said.contains("It fails.") == (said.contains("Repair: ") or said.contains("No repair"))
+      if not said.contains("Repair: ") { continue }
+
+      options = between(said, "Repair: it passes with ", ".\n")
+      kept = if options.contains("--tilt") { "" } else { " --tilt {tilt}" }
+      expect run_command("clock.json --inspect {options}{kept}").stdout.ends_with("\nIt passes.\n")
+      repairs.push(options)
+    }
+  })
+
+  // Otherwise this could pass with no repairs at all.
+  expect 0 < repairs.count(options => options.contains("--tilt")) < repairs.size
 }

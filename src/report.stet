@@ -3,6 +3,7 @@ import ./beats { Limp }
 import ./design { Side }
 import ./film { Film }
 import ./inspection { BothFaces, Fault, Inspection, Measures }
+import ./repair { Repair }
 import ./run { Run, seconds }
 import ./tally { Micros, Release }
 import ./tilt { Advice }
@@ -189,6 +190,12 @@ fn tooth_list(run: Run, teeth: [Int]) -> Text {
   if teeth.size == run.design.wheel.teeth { return "every tooth" }
   if teeth is [only] { return "tooth {only}" }
   "teeth {teeth.map(tooth => "{tooth}").join(", ")}"
+}
+
+pub fn repair_words(repair: Repair?) -> Text {
+  found = repair else return "No repair was found within 1.0° of depth.\n"
+  tilt = if found.tilt is some(degrees) { " --tilt {degrees.to_fixed(2)}" } else { "" }
+  "Repair: it passes with --deepen {found.deepen.to_fixed(1)}{tilt}.\n"
 }
 
 fn row(label: Str, value: Str) -> Text { "  {label.pad_end(18)} {value}\n" }
