@@ -154,6 +154,25 @@ pub DepthOutOfRange is Shown {
 
 // Adds to the depth of both faces.
 pub fn Design.deepened(self, degrees: F64) -> Design {
+  spec entry_sum = @anchor.entry.depth_degrees + degrees
+  spec exit_sum = @anchor.exit.depth_degrees + degrees
+  claim if -15.0 <= entry_sum <= 15.0 and -15.0 <= exit_sum <= 15.0 {
+    succeeds
+      and result.anchor.entry.depth_degrees == entry_sum
+      and result.anchor.exit.depth_degrees == exit_sum
+  }
+
+  claim if succeeds {
+    identical(self, Design {
+      ..result,
+      anchor: Anchor {
+        ..result.anchor,
+        entry: Face { ..result.anchor.entry, depth_degrees: @anchor.entry.depth_degrees },
+        exit: Face { ..result.anchor.exit, depth_degrees: @anchor.exit.depth_degrees },
+      },
+    })
+  }
+
   entry = @deepened_face(:entry, degrees)
   exit = @deepened_face(:exit, degrees)
   Design { ..self, anchor: Anchor { ..@anchor, entry, exit } }

@@ -28,6 +28,38 @@ pub type Fault =
 pub fn Inspection.passes(self) -> Bool { @measures is not none and @faults.is_empty() }
 
 pub fn inspect(run: Run) -> Inspection {
+  spec inspected = run.ticks[max(run.ticks.size - 2 * run.design.wheel.teeth, 0)..]
+  spec has_both = (any tick in inspected { tick.side == :entry })
+    and (any tick in inspected { tick.side == :exit })
+  claim (result.measures is not none) == has_both
+
+  // A clock that passes went on to the end of its run, and never skipped.
+  claim if result.passes() {
+    run.ending is :settled | :unsettled
+      and every release in run.ledger.releases { not release.is_skip }
+  }
+
+  claim result.passes()
+    == (has_both
+      and run.verdict() is :even | :limps
+      and (every tick in inspected { tick.lock_degrees >= 0.2 })
+      and run.reach.high - run.design.anchor.entry.depth_degrees >= 0.2
+      and -run.reach.low - run.design.anchor.exit.depth_degrees >= 0.2
+      and not (run.last_rim_press is some(time) and time >= inspected[0].time))
+
+  // Every tooth that lands with too little lock is named, and no other is.
+  claim if has_both {
+    every tick in inspected {
+      tick.lock_degrees >= 0.2 or any fault in result.faults { names(fault, tick.side, tick.tooth) }
+    }
+  }
+
+  claim every fault in result.faults {
+    if fault is :little_lock(side, teeth) {
+      every tooth in teeth { lands_short(inspected, side, tooth) }
+    }
+  }
+
   var faults: List<Fault> = match run.verdict() {
     :stops => [:stops]
     :skips => [:skips]
@@ -44,6 +76,16 @@ pub fn inspect(run: Run) -> Inspection {
 
   if run.last_rim_press is some(time) and time >= landings[0].time { faults.push(:touches_rim) }
   Inspection { measures, faults }
+}
+
+spec fn names(fault: Fault, side: Side, tooth: Int) -> Bool {
+  fault is :little_lock(face, teeth) and face == side and teeth.has(tooth)
+}
+
+spec fn lands_short(ticks: [Tick], side: Side, tooth: Int) -> Bool {
+  any tick in ticks {
+    tick.side == side and tick.tooth == tooth and not (tick.lock_degrees >= 0.2)
+  }
 }
 
 // It's put this way round so that what isn't a number can't pass.
@@ -76,6 +118,18 @@ fn spare_swing(run: Run) -> BothFaces? {
 
 // The list is empty if the face has enough lock on every tooth.
 fn lock_fault(landings: [Tick], side: Side) -> List<Fault> {
+  claim every tick in landings {
+    tick.side != side
+      or tick.lock_degrees >= 0.2
+      or result.size == 1 and names(result[0], side, tick.tooth)
+  }
+
+  claim every fault in result {
+    fault is :little_lock(face, listed)
+      and face == side
+      and every tooth in listed { lands_short(landings, side, tooth) }
+  }
+
   var teeth = landings
     .filter(tick => tick.side == side and is_too_little(tick.lock_degrees))
     .map(tick => tick.tooth)

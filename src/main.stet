@@ -79,6 +79,16 @@ fn examine(clock: Design, options: Options) -> Findings {
   Findings { report: text, svg: picture.draw(outcome, shown, slowdown).xml() }
 }
 
+// Inspecting only adds to the end of the report.
+pub proof fn inspecting_changes_nothing_else(clock: Design, options: Options) {
+  require clock.flaw() is none
+
+  claim if examine(clock, Options { ..options, inspect: false }) returns plain
+      and examine(clock, Options { ..options, inspect: true }) returns inspected {
+    inspected.svg == plain.svg and inspected.report.starts_with(plain.report)
+  }
+}
+
 fn main() -> u8 {
   options = cli.read<Options>("escapement") catch e { return cli.report(e) }
   out: Path = if options.out is some(file) { file.path() } else { "clock.svg" }

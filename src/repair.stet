@@ -1,7 +1,7 @@
 // Looks for a depth of the faces at which a clock passes its inspection.
 import ./design { Design, Offset }
 import ./inspection { inspect }
-import ./run
+import ./run { Run }
 
 // The options to rerun the clock with. Without a tilt, it keeps the one that it ran with.
 pub data Repair { deepen: F64, tilt: Offset? }
@@ -16,6 +16,25 @@ const changes = [
 pub fn find(clock: Design, tilt: Offset?) -> Repair? {
   require clock.flaw() is none
 
+  spec as_told = if tilt is some(degrees) { clock.with_tilt(degrees) } else { clock }
+  claim if result is some(found) {
+    identical(found.tilt, tilt)
+      and rerun(as_told, found.deepen) is some(again)
+      and inspect(again).passes()
+  }
+
+  // It's the first depth that passes, and there's none only if no depth does.
+  claim if result is some(found) {
+    any at in 0..changes.size {
+      identical(found.deepen, changes[at])
+        and every earlier in 0..at { not passes_with(as_told, changes[earlier]) }
+    }
+  }
+
+  claim if result is none {
+    every deepen in changes { not passes_with(as_told, deepen) }
+  }
+
   tilted = if tilt is some(degrees) { clock.with_tilt(degrees) } else { clock }
   for deepen in changes {
     if passes_with(tilted, deepen) { return Repair { deepen, tilt } }
@@ -24,8 +43,13 @@ pub fn find(clock: Design, tilt: Offset?) -> Repair? {
   none
 }
 
-// A clock that can't be run at that depth doesn't pass.
 fn passes_with(clock: Design, deepen: F64) -> Bool {
-  again = run.simulate(clock.deepened(deepen)) catch _ { return false }
-  inspect(again).passes()
+  rerun(clock, deepen) is some(again) and inspect(again).passes()
+}
+
+// Returns none if the clock can't be run at that depth.
+fn rerun(clock: Design, deepen: F64) -> Run? {
+  claim if result is some(again) { identical(again.design, clock.deepened(deepen)) }
+
+  run.simulate(clock.deepened(deepen)) catch _ { none }
 }
