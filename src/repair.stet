@@ -23,7 +23,8 @@ pub fn find(clock: Design, tilt: Offset?) -> Repair? {
       and inspect(again).passes()
   }
 
-  // It's the first depth that passes, and there's none only if no depth does.
+  // It's the first depth that passes its trial and its rerun, and there's none only if no depth
+  // does.
   claim if result is some(found) {
     any at in 0..changes.size {
       identical(found.deepen, changes[at])
@@ -43,7 +44,11 @@ pub fn find(clock: Design, tilt: Offset?) -> Repair? {
   none
 }
 
+// A trial rules out a bad depth sooner, but it takes the very run that the student would get to
+// accept one.
 fn passes_with(clock: Design, deepen: F64) -> Bool {
+  trial = run.trial(clock.deepened(deepen)) catch _ { return false }
+  if not inspect(trial).passes() { return false }
   rerun(clock, deepen) is some(again) and inspect(again).passes()
 }
 

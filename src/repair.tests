@@ -1,4 +1,5 @@
-import ./design { Anchor, DepthOutOfRange, Face, Pendulum }
+import random
+import ./design { Anchor, DepthOutOfRange, Face, Pendulum, Wear, Wheel }
 import ./motion
 
 test "the depths go out by tenths, deeper first, and each is read back as it's printed" {
@@ -25,4 +26,31 @@ test "a depth that's out of range is passed over" {
 
   expect clock.deepened(0.1) fails DepthOutOfRange { .. }
   expect find(clock, 13.7) == Repair { deepen: -0.1, tilt: 13.7 }
+}
+
+// The ticket's own words, with a whole run at every depth.
+fn find_plainly(clock: Design) -> F64? {
+  for tenths in 0..=10 {
+    for deepen in [F64(tenths) / 10.0, F64(-tenths) / 10.0] {
+      again = run.simulate(clock.deepened(deepen)) catch _ { continue }
+      if inspect(again).passes() { return deepen }
+    }
+  }
+
+  none
+}
+
+// With a low Q a run is short. Each clock takes many runs, so there's a fixed number of them.
+test "the repair is the first depth at which a whole run passes" {
+  set_time_limit(120s)
+  var rng = random.new(each(0..8))
+  face = Face { depth_degrees: 0.2 + 2.0 * rng.float() }
+  clock = Design {
+    wheel: Wheel { worn: [Wear { tooth: 7, shorter_mm: 0.05 + 0.5 * rng.float() }] },
+    anchor: Anchor { entry: face, exit: face },
+    pendulum: Pendulum { quality: 20.0 },
+    drive_newtons: 0.2 + 0.4 * rng.float(),
+  }
+
+  expect find(clock, none)?.deepen == find_plainly(clock)
 }

@@ -3,7 +3,7 @@ import math { pi }
 import ./beats { Beat, Limp }
 import ./contact { Angles }
 import ./design { Design, Side }
-import ./motion { Mechanism, Phase }
+import ./motion { Mechanism, Phase, Step }
 import ./tally { Ledger, Micros, Sight, Tally, Tick }
 import ./track { Frame, Span, Track }
 
@@ -64,6 +64,16 @@ pub fn simulate(design: Design) -> Run {
   run
 }
 
+// Runs a clock only until its swing settles or a tooth skips, and leaves its track empty. One whose
+// pendulum rattles can take minutes and gigabytes to film to the end.
+pub fn trial(design: Design) -> Run {
+  require design.flaw() is none
+
+  var watch = Watch(design)
+  watch.is_trial = true
+  watch.run_until_settled()
+}
+
 // The clock is watched in rounds, each about as long as a turn of the wheel, so that every tooth
 // has its part in each. The air alone takes a swing to its final size with a time constant of Q /
 // pi periods, so 3 Q periods are ample for one that's ever going to settle.
@@ -121,6 +131,7 @@ type Watch {
   since_release: Reach = no_reach,
   stalled_seconds: F64 = 0.0,  // Since the last release.
   breakdown: Ending? = none,
+  is_trial: Bool = false,
 }
   claim @deepest_sink <= @mechanism.design.tolerance_mm
 
@@ -181,12 +192,6 @@ fn Watch.step(edit self) {
   step = @mechanism.advance()
   if not is_wheel_under_way(@mechanism, step.phase) { @stalled_seconds += @mechanism.time - start }
 
-  @track.add_span(Span {
-    start: micros(start),
-    phase: step.phase,
-    side: step.pressed.first()?.side,
-  })
-
   time = micros(@mechanism.time)
   released = @tally.ledger.releases.size
   @tally.observe(@mechanism.design, Sight {
@@ -197,13 +202,11 @@ fn Watch.step(edit self) {
     pressed: step.pressed,
   })
 
-  frame = Frame { seconds: @mechanism.time, pose: @mechanism.pose }
-  if @tally.ledger.releases.size > released {
-    @track.add_exact_frame(frame)  // The tip has to be seen to pass just as the hand moves.
+  has_released = @tally.ledger.releases.size > released
+  if not @is_trial { @film(start, step, has_released) }
+  if has_released {
     @since_release = no_reach
     @stalled_seconds = 0.0
-  } else {
-    @track.add_frame(frame)
   }
 
   @since_release = @since_release.including(@mechanism.pose.anchor.to_degrees())
@@ -212,6 +215,24 @@ fn Watch.step(edit self) {
   proof motion.stays_within_tolerance(@mechanism)
   @deepest_sink = max(@deepest_sink, contact.sink(@mechanism.contacts))
   @breakdown = breakdown(@mechanism.design, @tally.ledger, @stalled_seconds)
+  if @is_trial and @tally.ledger.releases[released..].any(release => release.is_skip) {
+    @breakdown = :unsettled
+  }
+}
+
+fn Watch.film(edit self, start: F64, step: Step, has_released: Bool) {
+  @track.add_span(Span {
+    start: micros(start),
+    phase: step.phase,
+    side: step.pressed.first()?.side,
+  })
+
+  frame = Frame { seconds: @mechanism.time, pose: @mechanism.pose }
+  if has_released {
+    @track.add_exact_frame(frame)  // The tip has to be seen to pass just as the hand moves.
+  } else {
+    @track.add_frame(frame)
+  }
 }
 
 fn breakdown(design: Design, ledger: Ledger, stalled_seconds: F64) -> Ending? {

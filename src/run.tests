@@ -153,6 +153,21 @@ test "a worn tooth skips on every turn, and the count gains just what was logged
   expect run.ledger.releases.size - skips.size == run.length / 1_000_000
 }
 
+test "a trial ends at the first skip" {
+  design = Design { wheel: Wheel { worn: [Wear { tooth: 7, shorter_mm: 1.0 }] } }
+  (short, whole) = (trial(design), simulate(design))
+  expect short.verdict() == :skips and short.ledger.skips() == whole.ledger.skips().first_items(1)
+  expect short.length - short.ledger.skips()[0].time < 2000
+}
+
+test "a trial that has no skip is the whole run, without its track" {
+  design = Design { tooth: Tooth { height_mm: 1.54 }, drive_newtons: each(0.08, 0.01) }
+  (short, whole) = (trial(design), simulate(design))
+  expect short.track.frames.size == 1 and short.track.spans.is_empty()
+  expect (short.ending, short.reach, short.ticks) == (whole.ending, whole.reach, whole.ticks)
+  expect short.last_rim_press == whole.last_rim_press
+}
+
 test "a wheel that the faces never reach runs away, and every tooth is logged" {
   run = simulate(with_faces(Face { depth_degrees: -5.0 }))
   expect run.verdict() == :skips and run.ending == :ran_away

@@ -24,3 +24,9 @@ grep -q 'Its swing has settled' report
 grep -q 'teeth skipped  *0$' report
 grep -q 'deepest sink  *0.000' report
 tail -n 1 clock.svg | grep -qx '</svg>'
+
+"$PROGRAM" tower.json --inspect --deepen -0.2 > report
+tail -n 8 report
+grep -qx 'Inspection of the last 240 landings' report
+grep -qx '  The exit face has too little lock on every tooth.' report
+tail -n 1 report | grep -qx 'Repair: it passes with --deepen 0.0.'
