@@ -15,6 +15,7 @@ Build it with `stet build`, which writes tmp/main.
     tmp/main examples/recoil.json              # a recoil catch with one face too deep
     tmp/main examples/worn.json -o worn.svg    # a short tooth makes it skip
     tmp/main examples/weak.json                # too little drive, so it stops
+    tmp/main examples/short.json --inspect     # fails, and is repaired by --deepen 0.2
     tmp/main --from 1.6 --length 0.1 --slow 100    # a single drop
 
 The clock runs until its swing settles, it stops, or the wheel runs away. That usually takes under a
@@ -35,6 +36,43 @@ first skip left out of the log.
 
 It exits with 0 whatever the verdict, with 2 if the design or an option is refused or the clock can't
 be simulated, and with 1 if the output can't be written.
+
+## Inspecting and repairing
+A clock can tick evenly though its teeth land on the slanted ends. `--inspect` ends the report with a
+check of the last landings, twice as many as the wheel has teeth. Here tooth 7 is 0.33 mm short:
+
+    $ tmp/main examples/short.json --inspect
+    ...
+    Inspection of the last 60 landings
+      least lock         entry -0.10°, exit -0.16°
+      least drop         entry 0.68 mm, exit 0.69 mm
+      spare swing        entry 1.81°, exit 1.81°
+    It fails.
+      The entry face has too little lock on teeth 7, 15.
+      The exit face has too little lock on teeth 7, 30.
+    Repair: it passes with --deepen 0.2.
+
+- **Lock** is how safely a tooth lands. It's how far the catch would have to turn to draw the corner
+  where the face's slanted end begins out to the circle that this tooth's tip travels. It's negative if
+  the corner is outside that circle already, so that the tooth lands on the slanted end.
+- **Drop** is how far the wheel turns from the latest release to a landing, at its full radius.
+- **Spare swing** is how much further the catch draws a face out than it takes to let a tooth go. A
+  clock that stopped or ran away has none.
+
+Each is rounded down to a hundredth. A short tooth also spoils the lock of the next to land: it leaves
+its face early, before the other has dipped far enough. That's why teeth 15 and 30 are named, though
+they're sound.
+
+A clock fails if it stops or skips, if a lock or a spare swing is under 0.20°, if the catch presses on
+the wheel's rim from the first of those landings on, or if a face has none of them. A limp alone doesn't
+fail it.
+
+`--deepen DEGREES` adds to both faces' depths, and may be negative. Each must end up from -15 to 15.
+A clock that fails is tried with `--deepen` 0.0, 0.1, -0.1 and so on to -1.0, at the tilt that the report
+suggests or else the one that it ran with, and the repair is the first that passes. Its options replace
+the same ones in your command, so **keep your own `--tilt` if the repair names none.** The search can
+take as long as 22 more runs, or longer if the pendulum rattles at one of the depths. For a tower clock
+that's a few minutes.
 
 ## The design
 A design is a JSON file, and whatever it leaves out has the default below. examples/recoil.json has
@@ -87,6 +125,15 @@ The proofs are about what a run recorded. None shows that the physics is right, 
 - A clock that was found to stop or skip is never said to tick evenly, and nor is one with two
   neighboring beats in the wheel's last turn that differ by more than 1% of their sum. Judging that a
   clock has stopped or that its swing has settled is only tested.
+- A clock passes its inspection just when it wasn't found to stop or skip, each face has one of the last
+  landings, all of those have at least 0.20° of lock, both faces have 0.20° of spare swing, and no press
+  on the rim was recorded from the first of them on. If each face has one, the teeth that are named are
+  just those that landed with less lock. Measuring the locks, drops and swing, noticing the rim, the other
+  reasons for failing, and printing it all are only tested.
+- A repair is given only if the clock, rerun in full with that depth and tilt, passes its inspection.
+  That no earlier depth would have passed is only tested, as are choosing the tilt and printing the options.
+- If a clock gets an answer both with `--inspect` and without, the pictures are the same, and the report
+  with it begins with the whole of the other.
 
 **Checked as it runs.** It's proved that no step or release avoids these checks.
 - At the end of every step, no corner that's found inside the other part is deeper than the tolerance,
@@ -106,6 +153,10 @@ The proofs are about what a run recorded. None shows that the physics is right, 
 - *Releases, skips and ticks* are compared with a plain model's, over whole runs of well-proportioned
   clocks. These have 16 to 120 teeth and a Q of up to 200. Each release is also compared with the moment
   at which the film shows it. Where the count begins is tested on designs from the whole of every range.
+- *Locks and drops* are compared with the same model's, which measures them from the outlines.
+- *Repairs* are compared with a search that runs every depth in full, and ten drawn clocks are rerun with
+  whatever repair is printed for them. slow/no_repair.sh, which `stet test` doesn't run, tries every depth
+  on a tower clock.
 - *Stopping* is a forecast. Clocks that stop within ten periods, from the whole of every range, are run on
   for ten more, and must release nothing.
 - *Going on* is a forecast too. A swing that's shrinking toward less than either face needs must not

@@ -1,0 +1,3 @@
+{
+  "wheel": { "worn": [{ "tooth": 7, "shorter_mm": 0.33 }] }
+}
