@@ -70,9 +70,9 @@ fail it.
 `--deepen DEGREES` adds to both faces' depths, and may be negative. Each must end up from -15 to 15.
 A clock that fails is tried with `--deepen` 0.0, 0.1, -0.1 and so on to -1.0, at the tilt that the report
 suggests or else the one that it ran with, and the repair is the first that passes. Its options replace
-the same ones in your command, so **keep your own `--tilt` if the repair names none.** The search can
-take as long as 22 more runs, or longer if the pendulum rattles at one of the depths. For a tower clock
-that's a few minutes.
+the same ones in your command, so **keep your own `--tilt` if the repair names none.** The repaired
+clock may settle sooner, so a late `--from` may have to go. The search can take as long as 22 more runs,
+or longer if the pendulum rattles at one of the depths. For a tower clock that's a few minutes.
 
 ## The design
 A design is a JSON file, and whatever it leaves out has the default below. examples/recoil.json has
