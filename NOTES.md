@@ -1,11 +1,10 @@
 # Notes
 
 ## Open questions about the spec
-- **Should short locks be named when the other face has no landings?** Every tooth that lands with too
-  little lock is to be named, but such a clock is to get only the first two reasons. We take it that none
-  of its landings is inspected, so it fails and no tooth is named.
-- **Should a repair repeat a `--tilt` that was given?** It names a tilt only if one was suggested, so we
-  take its options as changes to the same command. If that `--tilt` is left out, the clock may not pass.
+- **Should clicks be given even when they don't help?** The nearest whole number of clicks can be 0, or
+  can leave the catch where rule 4 forbids a tilt. From `--tilt 0.6`, one click of 1.20° limps more than
+  before. From `--tilt 1.8`, where there are too few beats, seven clicks of 0.25° still limp by 1.09%. We
+  keep rule 4, so there the line says that no turn is suggested, and names no clicks and no tilt.
 
 ## Rules that must always hold
 1. No tooth sinks into the catch by more than the stated tolerance, in the simulation or the picture.
@@ -19,9 +18,12 @@
    0.1%, since time moves in steps.
 7. A clock that has too few beats to compare, and ticks evenly at the centering tilt, is given that tilt.
 8. A clock passes its inspection only if it neither stops nor skips, and every inspected landing has at
-   least 0.20° of lock. Every tooth that lands with less is named.
+   least 0.20° of lock. If each face has a landing, every tooth that lands with less is named.
 9. A repair is given only if the clock really passes when it's rerun with those options.
 10. Inspecting changes nothing else in the report or the picture.
+11. The clicks that the student is told to turn, in the direction given, put the catch at the tilt on
+    that line.
+12. Apart from that line, `--click` changes nothing in the report or the picture.
 
 ## Other rules
 - The hand counts a release at each face, so a wheel of 30 teeth has a dial of 60 marks.
@@ -58,11 +60,15 @@
   clock with beats to compare must also get a smaller limp, both on average and at worst.
 - If none of those will do, a clock with uneven beats gets the first search's best, at which it may still
   limp. If it won't start at the best tilt, that's part of the turn.
+- Clicks are given only if the clock, rerun at the tilt on their line, does as well as a suggested tilt
+  must. So they're never 0, and never take the catch past 15 degrees. No other count is tried.
+- If clicks leave the catch halfway between two hundredths, their line may name either.
 - `--deepen` may be any number that leaves both depths from -15 to 15. A refusal names the first face that's
   out of range, and the depth that it would have.
 - A landing is a tick. Its lock and drop are read at the end of the step in which the tooth first presses.
 - The drop is from the latest release at either face, even a skip.
 - An inspection says "on every tooth" only of all the wheel's teeth. If only some have landed, it lists them.
+- If a face has no landings, no tooth is named.
 - A clock that skips and then stops fails for stopping, as its verdict says, and not for skipping too.
 - The pendulum is let go from the right, with tooth 1 resting on the deeper face. If the catch can't fit
   between the teeth there, the wheel is turned back, and if that doesn't help, the design is refused.
