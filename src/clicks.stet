@@ -1,0 +1,23 @@
+// Counts a turn of the catch in clicks of the beat screw. It's done in whole hundredths, since
+// floats would make 0.60° just under one and a half clicks of 0.40°.
+import ./design { Offset }
+
+pub type Degrees = Decimal(2)
+pub type Click = Degrees where 0.01 <= it <= 5, "must be 0.01 to 5"
+
+// `tilt` is where the clicks leave the catch.
+pub data Clicks { count: Int, is_clockwise: Bool, tilt: Degrees }
+
+// The whole number of clicks that's nearest to the turn from one tilt to another.
+pub fn nearest(click: Click, from: Offset, to: Offset) -> Clicks {
+  change = to - from
+  count = (2 * printed(change.abs()).units + click.units) / (2 * click.units)
+  is_clockwise = change > 0.0
+  turn = if is_clockwise { click * count } else { -click * count }
+  Clicks { count, is_clockwise, tilt: printed(from) + turn }
+}
+
+// Goes by the text, since `Degrees.from_float` takes 0.605 to 0.61 where the report says 0.60.
+fn printed(degrees: F64) -> Degrees {
+  Degrees.read(degrees.to_fixed(2)) else panic("a tilt is a small number")
+}

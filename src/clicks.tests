@@ -1,0 +1,46 @@
+import random
+
+test "a turn is the nearest whole number of clicks, counted from the tilt that it starts at" {
+  expect nearest(0.25, 0.6, 0.0) == Clicks { count: 2, is_clockwise: false, tilt: 0.10 }
+  expect nearest(0.25, 0.0, -0.24) == Clicks { count: 1, is_clockwise: false, tilt: -0.25 }
+  expect nearest(0.25, -0.9, -0.3) == Clicks { count: 2, is_clockwise: true, tilt: -0.40 }
+  expect nearest(0.01, -15.0, 15.0) == Clicks { count: 3000, is_clockwise: true, tilt: 15 }
+  expect nearest(5, 0.6, 0.0) == Clicks { count: 0, is_clockwise: false, tilt: 0.60 }
+}
+
+test "half a click rounds up, whichever way the turn is" {
+  expect nearest(0.4, -0.6, 0.0) == Clicks { count: 2, is_clockwise: true, tilt: 0.20 }
+  expect nearest(0.4, 0.6, 0.0) == Clicks { count: 2, is_clockwise: false, tilt: -0.20 }
+  expect nearest(0.02, 0.0, 0.05) == Clicks { count: 3, is_clockwise: true, tilt: 0.06 }
+  expect nearest(0.4, 0.59, 0.0).count == 1
+}
+
+test "the turn that's divided is the one that's printed" {
+  expect nearest(0.4, 0.596, 0.0) == Clicks { count: 2, is_clockwise: false, tilt: -0.20 }
+  expect (0.605).to_fixed(2) == "0.60" and nearest(0.01, 0.605, 0.0).count == 60
+  expect (0.125).to_fixed(2) == "0.13" and nearest(0.01, 0.125, 0.0).count == 13
+}
+
+test "a catch that's left just short of level is at 0.00" {
+  expect "{nearest(0.25, each(0.499, -0.501, -0.499), 0.0).tilt}" == "0.00"
+  expect "{nearest(0.25, -0.001, 0.0).tilt}" == "0.00"
+}
+
+// The tilt that it starts at is in thousandths, so that some of the turns end in a half.
+test "turning the screw a click at a time ends at the tilt, as near the aim as any click is" (
+  seed: u32,
+) {
+  var rng = random.new(seed)
+  for _ in 0..100 {
+    (start, aim) = (rng.between(-15_000, 15_000), 10 * rng.between(-1500, 1500))
+    step = 10 * rng.between(1, if rng.chance(0.5) { 10 } else { 500 })
+    clicks = nearest(Degrees.units(step / 10), F64(start) / 1000.0, F64(aim) / 1000.0)
+    var at = start
+    for _ in 0..clicks.count {
+      at += if clicks.is_clockwise { step } else { -step }
+    }
+
+    expect (at - 10 * clicks.tilt.units).abs() <= 5
+    expect (at - aim).abs() <= step / 2 + 5
+  }
+}
