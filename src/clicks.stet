@@ -1,6 +1,8 @@
 // Counts a turn of the catch in clicks of the beat screw. It's done in whole hundredths, since
 // floats would make 0.60° just under one and a half clicks of 0.40°.
 import ./design { Offset }
+import ./run { Run }
+import ./tilt
 
 pub type Degrees = Decimal(2)
 pub type Click = Degrees where 0.01 <= it <= 5, "must be 0.01 to 5"
@@ -8,8 +10,20 @@ pub type Click = Degrees where 0.01 <= it <= 5, "must be 0.01 to 5"
 // `tilt` is where the clicks leave the catch.
 pub data Clicks { count: Int, is_clockwise: Bool, tilt: Degrees }
 
+// A suggested tilt, in clicks of one size. There are none if the nearest wouldn't help.
+pub data InClicks { click: Click, clicks: Clicks? }
+
+// The nearest click can be far from the suggested tilt, so it has to pass a rerun of its own.
+pub fn suggest(original: Run, aim: Offset, click: Click) -> InClicks {
+  clicks = nearest(click, original.design.anchor.tilt_degrees, aim)
+  helps = clicks.count > 0
+    and Offset.of(F64(clicks.tilt)) is some(degrees)
+    and tilt.helps(original, degrees)
+  InClicks { click, clicks: if helps { clicks } else { none } }
+}
+
 // The whole number of clicks that's nearest to the turn from one tilt to another.
-pub fn nearest(click: Click, from: Offset, to: Offset) -> Clicks {
+fn nearest(click: Click, from: Offset, to: Offset) -> Clicks {
   change = to - from
   count = (2 * printed(change.abs()).units + click.units) / (2 * click.units)
   is_clockwise = change > 0.0

@@ -1,4 +1,5 @@
 import random
+import ./design { Anchor, Design, Face }
 
 test "a turn is the nearest whole number of clicks, counted from the tilt that it starts at" {
   expect nearest(0.25, 0.6, 0.0) == Clicks { count: 2, is_clockwise: false, tilt: 0.10 }
@@ -42,5 +43,51 @@ test "turning the screw a click at a time ends at the tilt, as near the aim as a
 
     expect (at - 10 * clicks.tilt.units).abs() <= 5
     expect (at - aim).abs() <= step / 2 + 5
+  }
+}
+
+fn clicks_for(clock: Design, aim: Offset, click: Click) -> Clicks? {
+  suggest(run.simulate(clock), aim, click).clicks
+}
+
+test "a clock that limps is given clicks only if it limps less with them" {
+  clock = Design {}.with_tilt(0.6)
+  expect clicks_for(clock, 0.0, 1.19)?.tilt == -0.59
+  expect clicks_for(clock, 0.0, 1.2) is none
+}
+
+test "a clock with too few beats is given clicks only if it ticks evenly with them" {
+  clock = Design {}.with_tilt(1.8)
+  expect clicks_for(clock, 0.0, 0.22)?.tilt == 0.04
+  expect clicks_for(clock, 0.0, 0.25) is none
+}
+
+test "clicks aren't given if the clock limps less with them, but stops" {
+  clock = Design { drive_newtons: 0.013 }
+  (original, again) = (run.simulate(clock.with_tilt(0.5)), run.simulate(clock.with_tilt(-0.2)))
+  expect again.verdict() == :stops
+  expect again.limp() is some(after)
+    and original.limp() is some(before)
+    and after.mean < before.mean
+    and after.worst < before.worst
+  expect suggest(original, 0.0, 0.7).clicks is none
+}
+
+test "no clicks at all aren't a turn, even where rounding the tilt would help" {
+  original = run.simulate(Design {}.with_tilt(0.604))
+  expect tilt.helps(original, 0.6) and suggest(original, 0.0, 5).clicks is none
+}
+
+test "clicks never take the catch past the end of its range" {
+  faces = Anchor { entry: Face { depth_degrees: 15.0 }, exit: Face { depth_degrees: -12.4 } }
+  clock = Design { anchor: faces }.with_tilt(12.2)
+  expect clicks_for(clock, 13.7, 2.8)?.tilt == 15
+  expect clicks_for(clock, 13.7, 2.81) is none
+}
+
+test "the tilt that's rerun is just the number that its printed form is read as" {
+  for units in -1500..=1500 {
+    degrees = Degrees.units(units)
+    expect "{degrees}".to_float() == F64(degrees)
   }
 }

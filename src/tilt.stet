@@ -72,6 +72,13 @@ pub fn suggest(original: Run) -> Advice? {
   if nearby?.limp.is_even() == true { nearby } else { from_center(original) else nearby }
 }
 
+// Whether a tilt that was found some other way does as well as a suggested one must.
+pub fn helps(original: Run, degrees: Offset) -> Bool {
+  again = rerun(original.design, degrees) else return false
+  before = original.limp() else return again.verdict() == :even
+  again.verdict() is :even | :limps and again.limp() is some(limp) and improves_on(limp, before)
+}
+
 // Tries the centering tilt, and then a search from there. Returns only a tilt at which the clock
 // ticks evenly, and limps less than it did.
 fn from_center(original: Run) -> Advice? {
