@@ -1,5 +1,6 @@
 import cli
 import io
+import ./clicks { Click }
 import ./design { Design, Offset }
 import ./film
 import ./inspection
@@ -12,11 +13,13 @@ import ./tilt
 // Simulates a clock's escapement. Prints a beat report, and saves a slow-motion SVG.
 data Options {
   design: cli.File?,  // a JSON file that describes the clock (default: a healthy one)
-  out: cli.File?,  // where to save the SVG (default: clock.svg)
-  tilt: Offset?,  // tilt the catch this many degrees clockwise, in place of the design's tilt
-  deepen: F64?,  // add this many degrees to the depth of both faces (may be negative)
-  inspect: Bool,  // end the report by checking the locks, drops and swing, and look for a repair
-  from: Start?,  // start the SVG this far into the run (default: near what decided the verdict)
+  out: cli.File?,     // where to save the SVG (default: clock.svg)
+  tilt: Offset?,      // tilt the catch this many degrees clockwise, in place of the design's tilt
+  // give a suggested tilt in clicks of the beat screw too, each of this many degrees
+  click: Click?,
+  deepen: F64?,     // add this many degrees to the depth of both faces (may be negative)
+  inspect: Bool,    // end the report by checking the locks, drops and swing, and look for a repair
+  from: Start?,     // start the SVG this far into the run (default: near what decided the verdict)
   length: Length?,  // how much of the run the SVG shows (default: four beats)
   slow: Slowdown?,  // how many times slower it plays (default: about 5 seconds a beat)
 }
@@ -25,6 +28,7 @@ Options is cli.Cli {
   design as "DESIGN"
   out as "-o --out FILE"
   tilt as "--tilt DEGREES"
+  click as "--click DEGREES"
   deepen as "--deepen DEGREES"
   inspect as "--inspect"
   from as "--from SECONDS"
@@ -67,7 +71,13 @@ fn examine(clock: Design, options: Options) -> Findings {
   shown = film.shoot(outcome, window)
   slowdown = options.slow else (10.0 / clock.period()).ceil()
   advice = tilt.suggest(outcome)
-  var text = report.write(outcome, advice, shown)
+  in_clicks = if advice is some(found) and options.click is some(click) {
+    some(clicks.suggest(outcome, found.degrees, click))
+  } else {
+    none
+  }
+
+  var text = report.write(outcome, advice, in_clicks, shown)
   if options.inspect {
     found = inspection.inspect(outcome)
     text += "\n" + report.inspection_words(outcome, found)

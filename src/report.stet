@@ -1,5 +1,6 @@
 // Puts a run into words.
 import ./beats { Limp }
+import ./clicks { InClicks }
 import ./design { Side }
 import ./film { Film }
 import ./inspection { BothFaces, Fault, Inspection, Measures }
@@ -8,11 +9,11 @@ import ./run { Run, seconds }
 import ./tally { Micros, Release }
 import ./tilt { Advice }
 
-pub fn write(run: Run, advice: Advice?, film: Film) -> Text {
+pub fn write(run: Run, advice: Advice?, in_clicks: InClicks?, film: Film) -> Text {
   [
     outcome(run),
     beat_times(run),
-    tilt_words(run, advice),
+    tilt_words(run, advice) + click_words(run, in_clicks),
     count(run),
     phase_list(film),
     skip_log(run),
@@ -91,8 +92,7 @@ fn limp_words(limp: Limp) -> Text {
 fn tilt_words(run: Run, advice: Advice?) -> Text {
   if advice is some(found) {
     change = found.degrees - run.design.anchor.tilt_degrees
-    way = if change > 0.0 { "clockwise" } else { "counterclockwise" }
-    "Suggestion: turn the catch {change.abs().to_fixed(2)}° {way} (--tilt {found.degrees.to_fixed(2)}).\n"
+    "Suggestion: turn the catch {change.abs().to_fixed(2)}° {way(change > 0.0)} (--tilt {found.degrees.to_fixed(2)}).\n"
       + "Run again with that tilt, the limp was {limp_words(found.limp)}.\n"
   } else if run.limp() is none {
     "No tilt is suggested: none was found that makes the clock tick evenly.\n"
@@ -101,6 +101,24 @@ fn tilt_words(run: Run, advice: Advice?) -> Text {
   } else {
     ""
   }
+}
+
+fn click_words(run: Run, in_clicks: InClicks?) -> Text {
+  found = in_clicks else return ""
+  what = if found.clicks is some(turn) {
+    noun = if turn.count == 1 { "click" } else { "clicks" }
+    "turn it {turn.count} {noun} {way(turn.is_clockwise)} (--tilt {turn.tilt})"
+  } else if run.limp() is none {
+    "no turn is suggested: the nearest click wasn't found to make the clock tick evenly"
+  } else {
+    "no turn is suggested: the nearest click wasn't found to keep the clock going more evenly"
+  }
+
+  "With clicks of {found.click}°, {what}.\n"
+}
+
+fn way(is_clockwise: Bool) -> Str {
+  if is_clockwise { "clockwise" } else { "counterclockwise" }
 }
 
 fn count(run: Run) -> Text {

@@ -1,7 +1,7 @@
 import ./design
 
 fn report_of(outcome: Run) -> Text {
-  write(outcome, none, film.shoot(outcome, film.choose_window(outcome, 1_000_000, 1_000_000)))
+  write(outcome, none, none, film.shoot(outcome, film.choose_window(outcome, 1_000_000, 1_000_000)))
 }
 
 fn report_on(json: Str) -> Text { report_of(run.simulate(design.parse(json))) }
