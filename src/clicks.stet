@@ -15,6 +15,18 @@ pub data InClicks { click: Click, clicks: Clicks? }
 
 // The nearest click can be far from the suggested tilt, so it has to pass a rerun of its own.
 pub fn suggest(original: Run, aim: Offset, click: Click) -> InClicks {
+  claim result.click == click
+
+  // The nearest clicks are given just when they turn the catch to a tilt that helps.
+  spec turn = nearest(click, original.design.anchor.tilt_degrees, aim)
+  claim if turn.count > 0
+      and Offset.of(F64(turn.tilt)) is some(degrees)
+      and tilt.helps(original, degrees) {
+    result.clicks == turn
+  } else {
+    result.clicks is none
+  }
+
   clicks = nearest(click, original.design.anchor.tilt_degrees, aim)
   helps = clicks.count > 0
     and Offset.of(F64(clicks.tilt)) is some(degrees)
@@ -24,8 +36,19 @@ pub fn suggest(original: Run, aim: Offset, click: Click) -> InClicks {
 
 // The whole number of clicks that's nearest to the turn from one tilt to another.
 fn nearest(click: Click, from: Offset, to: Offset) -> Clicks {
+  // They fall short of the printed turn by less than half a click, or pass it by at most half.
+  spec excess = result.count * click.units - printed(to - from).units.abs()
+  claim -click.units < 2 * excess <= click.units
+
+  claim result.is_clockwise == (to > from)
+
+  // A clockwise turn adds to the tilt.
+  spec moved = result.tilt.units - printed(from).units
+  claim (if result.is_clockwise { moved } else { -moved }) == result.count * click.units
+
   change = to - from
-  count = (2 * printed(change.abs()).units + click.units) / (2 * click.units)
+  count =
+    printed(change).abs().units.mul_div(1, click.units, :half_up) else panic("a click isn't 0")
   is_clockwise = change > 0.0
   turn = if is_clockwise { click * count } else { -click * count }
   Clicks { count, is_clockwise, tilt: printed(from) + turn }

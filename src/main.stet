@@ -99,6 +99,16 @@ pub proof fn inspecting_changes_nothing_else(clock: Design, options: Options) {
   }
 }
 
+// Clicks only add their line to the report.
+pub proof fn clicks_change_nothing_else(clock: Design, options: Options) {
+  require clock.flaw() is none
+
+  claim if examine(clock, Options { ..options, click: none }) returns plain
+      and examine(clock, options) returns clicked {
+    clicked.svg == plain.svg
+  }
+}
+
 fn main() -> u8 {
   options = cli.read<Options>("escapement") catch e { return cli.report(e) }
   out: Path = if options.out is some(file) { file.path() } else { "clock.svg" }

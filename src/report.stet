@@ -10,17 +10,30 @@ import ./tally { Micros, Release }
 import ./tilt { Advice }
 
 pub fn write(run: Run, advice: Advice?, in_clicks: InClicks?, film: Film) -> Text {
-  [
-    outcome(run),
-    beat_times(run),
-    tilt_words(run, advice) + click_words(run, in_clicks),
-    count(run),
-    phase_list(film),
-    skip_log(run),
-  ]
-    .filter(part => not part.is_empty())
-    .join("\n")
+  findings(run, advice) + click_words(run, in_clicks) + "\n" + details(run, film)
 }
+
+// Clicks put their line after the suggestion, and leave the rest of the report alone.
+pub proof fn clicks_only_add_a_line(run: Run, advice: Advice?, in_clicks: InClicks?, film: Film) {
+  claim if write(run, advice, none, film) returns plain
+      and write(run, advice, in_clicks, film) returns clicked
+      and findings(run, advice) returns before
+      and click_words(run, in_clicks) returns line
+      and details(run, film) returns after {
+    plain.bytes == before.bytes + ['\n'] + after.bytes
+      and clicked.bytes == before.bytes + line.bytes + ['\n'] + after.bytes
+  }
+}
+
+fn findings(run: Run, advice: Advice?) -> Text {
+  paragraphs([outcome(run), beat_times(run), tilt_words(run, advice)])
+}
+
+fn details(run: Run, film: Film) -> Text {
+  paragraphs([count(run), phase_list(film), skip_log(run)])
+}
+
+fn paragraphs(parts: [Text]) -> Text { parts.filter(part => not part.is_empty()).join("\n") }
 
 pub fn time(at: Micros) -> Text { "{seconds(at).to_fixed(3)} s" }
 

@@ -74,6 +74,17 @@ pub fn suggest(original: Run) -> Advice? {
 
 // Whether a tilt that was found some other way does as well as a suggested one must.
 pub fn helps(original: Run, degrees: Offset) -> Bool {
+  claim result
+    == (rerun(original.design, degrees) is some(again)
+      and if original.limp() is some(before) {
+        again.verdict() is :even | :limps
+          and again.limp() is some(limp)
+          and limp.mean < before.mean
+          and limp.worst < before.worst
+      } else {
+        again.verdict() == :even
+      })
+
   again = rerun(original.design, degrees) else return false
   before = original.limp() else return again.verdict() == :even
   again.verdict() is :even | :limps and again.limp() is some(limp) and improves_on(limp, before)
