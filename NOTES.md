@@ -60,8 +60,8 @@
   clock with beats to compare must also get a smaller limp, both on average and at worst.
 - If none of those will do, a clock with uneven beats gets the first search's best, at which it may still
   limp. If it won't start at the best tilt, that's part of the turn.
-- Clicks are given only if the clock, rerun at the tilt on their line, does as well as a suggested tilt
-  must. So they're never 0, and never take the catch past 15 degrees. No other count is tried.
+- If the nearest number of clicks doesn't help, or would take the catch past 15 degrees, no turn is
+  suggested and no other number is tried.
 - If clicks leave the catch halfway between two hundredths, their line may name either.
 - `--deepen` may be any number that leaves both depths from -15 to 15. A refusal names the first face that's
   out of range, and the depth that it would have.

@@ -11,6 +11,7 @@ Build it with `stet build`, which writes tmp/main.
     tmp/main                                   # a healthy clock, saved as clock.svg
     tmp/main examples/limping.json             # limps, and suggests --tilt 0.00
     tmp/main examples/limping.json --tilt 0.00
+    tmp/main examples/limping.json --click 0.25    # also gives the turn in clicks of the beat screw
     tmp/main --tilt 1.8                        # too far out of beat to start, and suggests --tilt 0.00
     tmp/main examples/recoil.json              # a recoil catch with one face too deep
     tmp/main examples/worn.json -o worn.svg    # a short tooth makes it skip
@@ -36,6 +37,24 @@ first skip left out of the log.
 
 It exits with 0 whatever the verdict, with 2 if the design or an option is refused or the clock can't
 be simulated, and with 1 if the output can't be written.
+
+## Turning the catch by clicks
+If the catch is turned by a screw that clicks, give the angle of one click as `--click DEGREES`. It must
+be a whole number of hundredths from 0.01 to 5. A report that suggests a tilt then has one more line:
+
+    $ tmp/main examples/limping.json --click 0.25
+    ...
+    Suggestion: turn the catch 0.60° counterclockwise (--tilt 0.00).
+    Run again with that tilt, the limp was 0.06% on average, 0.10% at worst.
+    With clicks of 0.25°, turn it 2 clicks counterclockwise (--tilt 0.10).
+
+That's the whole number of clicks nearest to the printed turn, and a half rounds up. They're counted from
+the tilt that the clock ran with, and the line's `--tilt` is where they leave the catch, to the nearest
+hundredth. A repair still names the exact tilt.
+
+The clock is run once more at the line's tilt. It must keep going with no skips and limp less, though it
+may still limp, as this one does. If it had too few beats to compare, it must tick evenly. **If it doesn't,
+or the nearest number of clicks is 0, the line says that no turn is suggested.**
 
 ## Inspecting and repairing
 A clock can tick evenly though its teeth land on the slanted ends. `--inspect` ends the report with a
@@ -116,6 +135,16 @@ The proofs are about what a run recorded. None shows that the physics is right, 
   if it had too few beats. If its beats were uneven, and limped more on average than that rerun's, it's
   given a tilt at which it ticks evenly. Noticing the ticks, working out the centering tilt, finding any
   other, and printing it with the way to turn are only tested.
+- The number of clicks is the nearest to the turn, with a half rounded up, and they go the way of the
+  turn. Their tilt is just that many clicks, that way, from the one that the clock ran with. Both the turn
+  and that starting tilt are first rounded to hundredths. That rounding, handing over the suggested tilt,
+  and printing the line are only tested.
+- Those clicks are given just when there's at least one, their tilt is in range, and the clock, rerun with
+  it, neither skips nor stops and limps less both on average and at worst. If it had too few beats to
+  compare, the rerun must tick evenly.
+- If a clock gets an answer both with `--click` and without, the pictures are the same. The report on a
+  run differs only by the clicks' words, which follow the suggestion. That the command hands over the same
+  run, and leaves the inspection alone, is only tested.
 - At every moment of the filmed stretch, the dial has just one reading, and that's the number of
   releases recorded by then. Noticing each release, and turning the readings into the needle's angle
   and the SVG's timings, are only tested.
