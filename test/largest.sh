@@ -30,3 +30,7 @@ tail -n 8 report
 grep -qx 'Inspection of the last 240 landings' report
 grep -qx '  The exit face has too little lock on every tooth.' report
 tail -n 1 report | grep -qx 'Repair: it passes with --deepen 0.0.'
+
+"$PROGRAM" tower.json --tilt 0.2 --click 0.07 > report
+head -n 11 report
+grep -qxF 'With clicks of 0.07°, turn it 3 clicks counterclockwise (--tilt -0.01).' report
