@@ -1,0 +1,61 @@
+# Reviews
+
+## 2027-01-09, at 3020737
+
+### What was tried
+- 1,500 designs near the default and 4,000 from the whole of the ranges, with Q up to 1,000. None crashed.
+- Several thousand even clocks were run on for 3 Q periods by a separate caller, some of them set at the
+  edge of stopping or skipping. None stopped, one skipped (question 1), and dozens limped (bug 1).
+- 329 saved pictures were read back. No tooth sank too far. On 19 the hand parted from a plain count of
+  the tips. Their totals were within one of it, most have recoil or start behind a face, as NOTES.md
+  allows, and they weren't followed further. Two pictures were looked at in a browser.
+- 200 runs with `--tilt`, `--deepen`, `--click` and `--inspect` together. All 101 lines of clicks matched
+  a separate calculation, all 65 repairs passed when rerun, and `--click` changed nothing else.
+- Odd numbers for the options. Designs that are empty, cut short or have a field twice. Saving over the
+  design through a link, a hard link and standard input. All were handled properly.
+
+### Bugs, worst first
+1. **A clock that keeps stumbling is said to tick evenly.**
+   - Input: `tmp/main --deepen -1.15`.
+   - Right answer: it limps. After its swing has come down to size, a beat of 0.92 s is followed by one of
+     0.67 s at 200, 233, 381, 431, 458, 570 and 629 s. That's a limp of 16% or more, where 1% is even.
+     It doesn't wear off: when it's run on, it stumbles again after 1,200 s and after 1,700 s.
+   - The program says "The clock ticks evenly", settled after 780 s, with a limp of "0.42% at worst". Its
+     only hint is "The wheel halted the pendulum 7 times". Add `--from 627 --length 4`, and the picture
+     shows beats of 0.922 s and 0.673 s under the title "The clock ticks evenly".
+   - The verdict is luck for these shallow faces. Of `--deepen` -1.01 to -1.22 by hundredths, 13 are even
+     and 9 limp, in no order, and the wheel halts the pendulum in all 22. `--deepen -1.1` is even, but
+     limps by 15% with `start_degrees` 2.9 in place of 3.
+   - Tilts are credited with the same luck. `--deepen -1.11` limps by 15.57% at worst, and is told to turn
+     0.01°, for "1.09% at worst". With that tilt it still stumbles by 15%, at 78 s.
+2. **The student is told to turn the catch by nothing.** This one is minor.
+   - Input: `{"drive_newtons":0.012}` with `--tilt 0.004`.
+   - Right answer: a turn that can be made, which here is 0.004° counterclockwise.
+   - The program says "Suggestion: turn the catch 0.00° counterclockwise (--tilt 0.00)."
+
+### For the owner to decide
+README.md or NOTES.md allows each of these, but they could hurt a student.
+1. **Should a clock whose swing hasn't settled be said to tick evenly?** This one is, with the warning
+   "hasn't settled", after 540 s. When it's run on, it skips at 574 s and has run away by 590 s, which
+   rule 5 is there to prevent. With `start_degrees` 1, the program itself logs a skip at 528 s.
+
+       {"wheel":{"inertia_grams":2300},"drive_newtons":0.027,"pendulum":{"start_degrees":4,"quality":53},
+        "catch":{"entry":{"depth_degrees":-0.05,"width_mm":0.6},"exit":{"depth_degrees":-0.05,"width_mm":0.6}}}
+
+2. **Should clicks be withheld from a stopped clock that they'd set going?** `--tilt 1.8 --click 0.25`
+   says that no turn is suggested, though seven clicks leave it running with a limp of about 1.1%. The
+   ticket has no such exception. This is the open question in NOTES.md.
+3. **Should clicks be tried where they really leave the catch?** They're tried at the line's rounded tilt.
+   `{"drive_newtons":0.01157}` with `--tilt 0.504 --click 0.25` is told "2 clicks counterclockwise
+   (--tilt 0.00)". They leave it at 0.004, where it stops after 457 s. It takes a tilt finer than
+   hundredths, and a clock with almost no drive to spare.
+4. **Is it all right that the search misses an even tilt close by?** It's rare: a sweep of tilts found one
+   for just 1 of 212 clocks that got no suggestion. This one limps by 1.07%, and is even at `--tilt -0.02`.
+
+       {"pendulum":{"length_mm":78,"quality":350},"tooth":{"height_mm":5.2},"catch":{"exit":{"recoil_degrees":17}}}
+
+5. **Should the SVG replace a file that isn't an SVG?** `tmp/main -o mine.json`, a slip for
+   `tmp/main mine.json`, overwrites that design without a word.
+6. **Is a long, silent wait all right?** The default clock with a Q of 10,000, a bob of 5,000 g and tooth 7
+   0.5 mm short took 87 s with `--inspect`, on a busy machine, and printed nothing until the end. Four
+   designs with a drive of 0.0000001 N and a very heavy wheel gave no answer in the minute that they had.
