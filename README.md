@@ -125,44 +125,52 @@ The parts are rigid and don't bounce, and the catch is fixed to the pendulum wit
 
 ## How far to trust it
 The proofs are about what a run recorded. None shows that the physics is right, or that a run ends.
+All of the proved rules share these gaps:
+- **Beats are judged only in the wheel's last turn,** which is twice as many beats as it has teeth. A clock
+  that stumbles every few minutes may be said to tick evenly, or to do better with a tilt.
+- **"Skips" and "stops" mean in the run that's reported.** A clock may still do either later, above all if
+  its swing hasn't settled. When an even clock is watched for 3 Q periods more, a skip in that time is
+  ignored unless the clock then stops or runs away.
+- **Watching the clock is only tested.** That's noticing each tick, hold, release, swing and press on the
+  rim, measuring the locks, drops and swing, and judging that the clock has stopped or settled.
+- **So are reading your options, and putting the answers into words and pictures.** That includes the
+  printed verdict, the way to turn, the log of skips, the needle's angle and the SVG's timings.
 
 **Proved**
-- A tilt is suggested only if the same design, rerun with that tilt, neither skips nor stops. If the
-  clock had too few beats to compare, the rerun ticks evenly. Otherwise it has a smaller limp both on
-  average and at worst. Both numbers are proved from the times of the ticks in the wheel's last turn,
-  rounded as NOTES.md says. A clock with even beats gets no tilt.
-- If a clock isn't at the centering tilt, and ticks evenly when it's rerun there, it's given that tilt
-  if it had too few beats. If its beats were uneven, and limped more on average than that rerun's, it's
-  given a tilt at which it ticks evenly. Noticing the ticks, working out the centering tilt, finding any
-  other, and printing it with the way to turn are only tested.
-- The number of clicks is the nearest to the turn, with a half rounded up, and they go the way of the
-  turn. Their tilt is just that many clicks, that way, from the one that the clock ran with. Both the turn
-  and that starting tilt are first rounded to hundredths. That rounding, handing over the suggested tilt,
-  and printing the line are only tested.
-- Those clicks are given just when there's at least one, their tilt is in range, and the clock, rerun with
-  it, neither skips nor stops and limps less both on average and at worst. If it had too few beats to
-  compare, the rerun must tick evenly.
-- If a clock gets an answer both with `--click` and without, the pictures are the same. The report on a
-  run differs only by the clicks' words, which follow the suggestion. That the command hands over the same
-  run, and leaves the inspection alone, is only tested.
-- At every moment of the filmed stretch, the dial has just one reading, and that's the number of
-  releases recorded by then. Noticing each release, and turning the readings into the needle's angle
-  and the SVG's timings, are only tested.
-- A release is marked as a skip just when its face never held the tooth, or its swing had already
-  released one properly. A late tooth belongs to the swing before, as NOTES.md says. Noticing the holds,
-  the swings and which way a face is going, and printing the log, are only tested.
-- A clock that was found to stop or skip is never said to tick evenly, and nor is one with two
-  neighboring beats in the wheel's last turn that differ by more than 1% of their sum. Judging that a
-  clock has stopped or that its swing has settled is only tested.
-- A clock passes its inspection just when it wasn't found to stop or skip, each face has one of the last
-  landings, all of those have at least 0.20° of lock, both faces have 0.20° of spare swing, and no press
-  on the rim was recorded from the first of them on. If each face has one, the teeth that are named are
-  just those that landed with less lock. Measuring the locks, drops and swing, noticing the rim, the other
-  reasons for failing, and printing it all are only tested.
-- A repair is given only if the clock, rerun in full with that depth and tilt, passes its inspection.
-  That no earlier depth would have passed is only tested, as are choosing the tilt and printing the options.
-- If a clock gets an answer both with `--inspect` and without, the pictures are the same, and the report
-  with it begins with the whole of the other.
+- *The verdict.* A clock that skips or stops is never said to tick evenly. Nor is one with two neighboring
+  beats that differ by more than 1% of their sum.
+- *The hand.* At every moment of the picture, the dial has just one reading, which is the number of teeth
+  released by then.
+- *Skips.* A tooth is marked as a skip if its face never held it, or if its swing had already released one
+  properly, and never otherwise. A late tooth belongs to the swing before, as NOTES.md says.
+- *A suggested tilt helps.* Rerun with it, the clock neither skips nor stops, and limps less both on average
+  and at worst. If it had too few beats to compare, it now ticks evenly. The limps are worked out correctly
+  from the ticks, rounded as NOTES.md says. A clock with even beats gets no tilt.
+- *The centering tilt isn't overlooked.* Suppose that a clock would tick evenly there, and is set elsewhere.
+  If it has too few beats, it's given that tilt. If its beats are uneven, and limp more on average than
+  they would there, it's given some tilt at which it ticks evenly. Working out the centering tilt, and
+  searching for others, are only tested.
+- *Clicks add up.* Their number is the nearest to the turn, with a half rounded up, and they go the way of
+  the turn. That many clicks take the catch from the tilt that it ran with to the tilt on their line. The
+  turn and the starting tilt are first rounded to hundredths. That rounding is only tested, as is counting
+  toward the same tilt that the report suggests.
+- *Clicks help.* They're given if there's at least one, and the tilt on their line is in range and helps as
+  a suggested tilt must. Otherwise they aren't. If your own tilt is finer than hundredths, they leave the
+  catch up to 0.005° from the tilt that was tried, which can be enough to stop a very weak clock.
+- *The inspection.* A clock passes if all of these hold, and fails otherwise:
+  - It neither stops nor skips.
+  - Each face has at least one of the last landings, and every one of those has at least 0.20° of lock.
+  - Both faces have at least 0.20° of spare swing.
+  - The catch doesn't press on the rim from the first of those landings on.
+
+  If each face has a landing, every tooth with too little lock is named, and no other. Listing the other
+  reasons for failing is only tested.
+- *A repair works.* Rerun in full with its depth and tilt, the clock passes its inspection. Choosing the
+  tilt is only tested, and so is that no earlier depth would have passed.
+- *`--inspect` and `--click` only add to the report.* If a clock gets an answer both with the option and
+  without, the pictures are the same. `--inspect` adds only to the end of the report. For `--click`, the
+  proof covers just the writing of the beat report, which gains only the words about clicks. That the
+  option changes nothing that goes into the report, or into the inspection, is only tested.
 
 **Checked as it runs.** It's proved that no step or release avoids these checks.
 - At the end of every step, no corner that's found inside the other part is deeper than the tolerance,
