@@ -3,12 +3,13 @@
 ## 2027-01-09, at 3020737
 
 ### What was tried
-- 1,500 designs near the default and 4,000 from the whole of the ranges, with Q up to 1,000. None crashed.
+- 1,500 designs near the default, and 4,000 from the whole of the ranges with Q up to 1,000, of which
+  two thirds were refused. None crashed, though a few were slow (question 6).
 - Several thousand even clocks were run on for 3 Q periods by a separate caller, some of them set at the
   edge of stopping or skipping. None stopped, one skipped (question 1), and dozens limped (bug 1).
-- 329 saved pictures were read back. No tooth sank too far. On 19 the hand parted from a plain count of
-  the tips. Their totals were within one of it, most have recoil or start behind a face, as NOTES.md
-  allows, and they weren't followed further. Two pictures were looked at in a browser.
+- 329 saved pictures were read back. No tooth sank too far. The hand followed the tips, allowing for what
+  NOTES.md says of recoil and of a tooth that starts behind a face, except in the very last instant of two
+  runaways' films. Two pictures were looked at in a browser.
 - 200 runs with `--tilt`, `--deepen`, `--click` and `--inspect` together. All 101 lines of clicks matched
   a separate calculation, all 65 repairs passed when rerun, and `--click` changed nothing else.
 - Odd numbers for the options. Designs that are empty, cut short or have a field twice. Saving over the
