@@ -60,3 +60,59 @@ README.md or NOTES.md allows each of these, but they could hurt a student.
 6. **Is a long, silent wait all right?** The default clock with a Q of 10,000, a bob of 5,000 g and tooth 7
    0.5 mm short took 87 s with `--inspect`, on a busy machine, and printed nothing until the end. Four
    designs with a drive of 0.0000001 N and a very heavy wheel gave no answer in the minute that they had.
+
+## 2027-01-09, a second look, at 7c72472
+The code hasn't changed since the review above, so its bugs and questions still stand.
+
+### What was tried
+- About 100 designs with one setting changed, most out to the ends of its range. A short tooth in each of
+  the 30 places, at six lengths, where the place never changed the verdict. A wheel with every tooth worn.
+- Faces with little or no lift, on wheels of 8 to 30 teeth, with the bob weighed to the edge of stopping.
+  The even ones were run on in a copy that never takes a swing as settled (bug 1).
+- 1,459 drawn clocks, many with a heavy wheel or odd faces. Their phase labels, counts of teeth and reasons
+  for stopping were compared with a film of the whole run (bug 2). The labels and counts showed no bug.
+- 400 of those were rerun in a copy with steps 8 to 16 times finer. Two went from "limps" to "stops", and
+  no even clock changed its verdict. Setting `tolerance_mm` to 0.001 or 0.1 changed no verdict.
+- Four clocks with a Q of 10,000, one of them rattling, took at most 37 s and 19 MB.
+- A design with a byte order mark, a folder as either file, a full standard output, saving through a link,
+  and four runs saving to one file at once. All were handled properly. Pictures of 8 and 120 teeth, a
+  runaway and a single skip looked right in a browser.
+
+### Bugs, worst first
+1. **A clock that stops is said to tick evenly, and passes its inspection.**
+   - Input: this design, with `--inspect --from 207`.
+
+         {"wheel":{"teeth":15},"pendulum":{"bob_grams":392},"catch":{"span_teeth":3.5,
+          "entry":{"width_mm":3.3,"lift_degrees":0},"exit":{"width_mm":3.3,"lift_degrees":0}}}
+
+   - Right answer: it stops, and fails, by rules 5 and 8 in NOTES.md. In the program's own picture, the tooth
+     that's due at 209.5 s is never released, and the catch stays at -1.516° from 209.6 s to the end.
+     Run on, it releases nothing after 208.531 s.
+   - The program says "The clock ticks evenly", settled after 210.043 s, and "It passes". With
+     `--tilt 0.3 --inspect`, it offers this same clock as the repair: "--deepen 0.0 --tilt 0.00".
+   - It isn't just that weight. With 387, 390, 391, 394, 395, 396 or 398 g it's even and passes too. Run on,
+     these stop 5 to 850 s after the reported run ends, and all but one within 3 Q periods.
+   - Nor is it just that wheel. This one is "even" and settled after 300 s, and stops at 311 s when it's run
+     on. With `start_degrees` 3.1 in place of 3, the program itself says that it stops.
+
+         {"pendulum":{"bob_grams":253},"catch":{"entry":{"lift_degrees":0,"depth_degrees":0.6},
+          "exit":{"lift_degrees":0,"depth_degrees":0.6}}}
+
+   - Every clock found to stop that soon has a lift of 0.04° or less, and a bob within about 3% of the
+     heaviest that's called even.
+2. **A stopped clock with a short tooth is told that the wrong face is at fault.**
+   - Input: `{"wheel":{"worn":[{"tooth":1,"shorter_mm":0.2}]},"pendulum":{"start_degrees":1}}`.
+   - Right answer: the exit face doesn't let go, since the catch draws it out only 1.14° of the 1.30° that
+     it needs. The entry face let its tooth go at 0.718 s, and every later touch in the report's own list
+     of phases is on the exit face.
+   - The program says "No tooth is released after 0.718 s: the entry face lets go at 1.300°, and the catch
+     turns only to 1.071°." Setting the entry face's depth to 0.8 releases no more teeth.
+   - Of 543 drawn clocks that stopped, 6 blame the entry face and end locked on the exit face. All 6 have a
+     short tooth, and they'd run for 14 to 68 s.
+
+### For the owner to decide
+1. **Should a swing that has died away be called "wide enough"?** With `lift_degrees` 0 on both faces, the
+   default clock's swing falls from 3° to 1.32°, and it stops. The report says "though the swing is wide
+   enough. Check the drive, the span and the faces' widths." Those three are the healthy clock's, and it
+   still stopped with each of five drives from 0.04 to 3 N. The lift, its only fault, isn't mentioned.
+   A lift of 0.1 gets the same advice.
