@@ -81,7 +81,7 @@ fn why_it_stopped(run: Run) -> Text {
     needed = run.design.face(side).depth_degrees.to_fixed(3)
     "{when}: the {side} face lets go at {needed}°, and the catch turns only to {run.reach.withdrawal(side).to_fixed(3)}°."
   } else {
-    "{when}, though the swing is wide enough. Check the drive, the span and the faces' widths."
+    "{when}, though the swing is wide enough. Check the drive, the span, and the faces' widths and lifts."
   }
 }
 

@@ -40,6 +40,11 @@ test "a clock that stops is told why" {
   expect report_on(`{"catch": {"span_teeth": 7}}`).contains("the swing is wide enough")
 }
 
+test "a clock that stops for lack of lift is told to check its lifts" {
+  expect report_on(`{"catch": {"entry": {"lift_degrees": 0}, "exit": {"lift_degrees": 0}}}`)
+    .contains("is wide enough. Check the drive, the span, and the faces' widths and lifts.\n")
+}
+
 test "the log has a line for every skip" {
   worn = `{"wheel": {"worn": [{"tooth": 7, "shorter_mm": 1}]}}`
   shallow = `{"catch": {"entry": {"depth_degrees": -1}, "exit": {"depth_degrees": -1}}}`
