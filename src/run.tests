@@ -1,6 +1,8 @@
 import math { tau }
 import random
 import ./design { Anchor, Face, Pendulum, Tooth, Wear, Wheel }
+import ./film
+import ./inspection
 import ./outline
 import ./parts { Parts }
 import ./samples { any_design, likely_design, unheld_design }
@@ -103,6 +105,111 @@ test "a clock that's said to tick evenly goes on for 3 Q periods, with the least
     while watch.mechanism.time < end and watch.breakdown is none { watch.step() }
     expect watch.breakdown is none
   }
+}
+
+// A plain model of the watch, from the rule in NOTES.md. It films the whole of it, and then looks
+// back. Returns the verdict, if the clock was watched.
+fn check_watch(design: Design) -> Verdict? {
+  var watch = Watch(design)
+  (before, run) = (watch.run_until_settled(), simulate(design))
+  has_little = barely_clears(design, before.reach)
+    or before.ticks.last_items(2 * design.wheel.teeth).any(tick => tick.lock_degrees < 0.2)
+    or before.reach.high - design.anchor.entry.depth_degrees < 0.5
+    or -before.reach.low - design.anchor.exit.depth_degrees < 0.5
+  if before.verdict() != :even or not has_little {
+    expect run == before
+    return none
+  }
+
+  for _ in 0..max_rounds(design) { _ = watch.run_round() }
+  whole = watch.finish(watch.breakdown else run.ending, run.reach)
+  expect watch.breakdown is not none
+    or seconds(whole.length - before.length) >= 3.0 * design.pendulum.quality * design.period()
+
+  times = whole.ticks.map(tick => tick.time)
+  stumbles = List.filled_by(times.size, at => at).filter(at => {
+    at >= before.ticks.size
+      and 100 * (times[at] - 2 * times[at - 1] + times[at - 2]).abs() > times[at] - times[at - 2]
+  })
+
+  if watch.breakdown is not none or not whole.ledger.skips().is_empty() {
+    expect run.verdict() == if watch.breakdown == :stopped { Verdict.stops } else { Verdict.skips }
+    expect run == whole and not inspection.inspect(run).passes()
+  } else if stumbles.first() is some(at) {
+    expect run.verdict() == :limps and run.ticks == whole.ticks[..at + 1]
+    expect run.length == times[at]
+      and run.track.frames.last().map(frame => micros(frame.seconds)) == times[at]
+    window = film.choose_window(run, none, none)
+    expect window.from <= times[at - 2] and window.to == times[at]
+
+    // The swing is measured over a whole round, wherever the run ends.
+    expect Side.all.all(side => run.reach.withdrawal(side) > design.face(side).depth_degrees)
+  } else {
+    expect run == before
+  }
+
+  run.verdict()
+}
+
+// Its teeth land on the slanted ends, and the wheel may halt the pendulum now and then.
+fn shallow_clock(edit rng: random.Rng) -> Design {
+  quality = 15.0 + 35.0 * rng.float()
+  Design {
+    ..with_faces(Face { depth_degrees: 0.15 + 0.2 * rng.float() }),
+    pendulum: Pendulum { quality, start_degrees: 1.0 },
+    drive_newtons: (8.0 + 16.0 * rng.float()) / quality,
+  }
+}
+
+// It has plenty of lock, but so little swing to spare that it's on the edge of stopping.
+fn clock_without_lift(edit rng: random.Rng) -> Design {
+  face = Face { width_mm: 3.3, lift_degrees: 0.0 }
+  Design {
+    wheel: Wheel { teeth: 15 },
+    anchor: Anchor { span_teeth: 3.5, entry: face, exit: face },
+    pendulum: Pendulum { bob_grams: 380.0 + 20.0 * rng.float() },
+  }
+}
+
+// Each clock takes a long run, so there's a fixed number of them.
+test "an even clock with little to spare is judged by the worst that happens in its watch" {
+  set_time_limit(120s)
+  var rng = random.new(0), verdicts = List<Verdict?>()
+  is_shallow = each(true, false)
+  for _ in 0..8 {
+    verdicts.push(
+      check_watch(if is_shallow { shallow_clock(edit rng) } else { clock_without_lift(edit rng) })
+    )
+  }
+
+  // Otherwise this could pass with no clock that's watched.
+  expect verdicts.has(:limps) and verdicts.has(if is_shallow { :even } else { :stops })
+}
+
+test "so is a clock of any size and shape" (seed: u32) {
+  set_time_limit(120s)
+  var rng = random.new(seed)
+  design = likely_design(edit rng)
+  _ = Mechanism(design) catch e {
+    expect e == motion.Trouble.no_room
+    return
+  }
+
+  _ = check_watch(design)
+}
+
+test "every skip in a watch is logged, whether or not the wheel runs away" {
+  set_time_limit(120s)
+  (inertia_grams, drive_newtons, depth_degrees, ending) =
+    each((2442.0, 0.0274, -0.055, Ending.unsettled), (2323.0, 0.0265, -0.052, Ending.ran_away))
+  design = Design {
+    ..with_faces(Face { depth_degrees, width_mm: 0.6 }),
+    wheel: Wheel { inertia_grams },
+    pendulum: Pendulum { quality: 53.0, start_degrees: 4.0 },
+    drive_newtons,
+  }
+
+  expect check_watch(design) == :skips and simulate(design).ending == ending
 }
 
 // The air takes the swing toward a size at which one face falls just short of letting go.
