@@ -13,7 +13,9 @@
 3. Every tooth that skips is in the log, and no tooth that was properly held and let go is.
 4. A clock with too few beats to compare is given a tilt only if it really ticks evenly with it. Any
    other is given one only if running it again with that tilt gives more even beats.
-5. A clock that stops or skips, or is about to stop, is never said to tick evenly.
+5. A clock that stops or skips, or is about to stop, is never said to tick evenly. Nor is one that stops,
+   skips or limps while it's watched. If it stops or skips then, it never passes its inspection, and is
+   never offered as a repair.
 6. The pendulum never has more energy than its start and the driving force gave it. The tests may allow
    0.1%, since time moves in steps.
 7. A clock that has too few beats to compare, and ticks evenly at the centering tilt, is given that tilt.
@@ -46,7 +48,13 @@
 - A swing has settled when it has under 0.5% left to change. If it hasn't after about 3 Q periods, the
   report says so, and the verdict is for the beats so far.
 - An even clock is watched for about 3 Q periods more if a swing 1% smaller might not let a tooth's whole
-  tip get past a face. If it stops in that time, that's its verdict. If not, those periods aren't reported.
+  tip get past a face, or if either face has under 0.20° of lock or under 0.50° of spare swing. So is every
+  rerun. The first of these that's true of the whole watch decides the report:
+  - It stops or runs away, and the run ends there.
+  - A tooth skips, and the run is the whole watch.
+  - Two neighboring beats are uneven, counting the last beat before the watch. The run ends with the tick
+    that ends the first such pair, and its swing is that of the last whole turn of the wheel.
+  - None of those happens, and the watch isn't reported.
 - A tooth is pushing while it presses the catch the way the pendulum is going, on a slope of more than
   about 3 degrees. Any other touch is locked, including recoil.
 - Any moment with no touch is dropping free, including the few milliseconds in which the wheel falls

@@ -94,6 +94,24 @@ pub fn limp(beats: [Beat]) -> Limp? {
   Limp { mean: total.ceil_div(beats.size - 1), worst }
 }
 
+// The place of the first beat that differs from the next by more than 1% of their sum.
+pub fn first_uneven(beats: [Beat]) -> Int? {
+  require every beat in beats { beat.length >= 0 }
+
+  claim (result is none) == are_within(beats, 100)
+  claim if result is some(at) {
+    0 <= at < beats.size - 1
+      and are_within(beats[..at + 1], 100)
+      and not is_within(beats[at].length, beats[at + 1].length, 100)
+  }
+
+  for at in 1..beats.size {
+    if pair_limp(beats[at - 1].length, beats[at].length) > even_limit { return at - 1 }
+  }
+
+  none
+}
+
 // Rounds up, so that a limp is never made to look smaller.
 fn pair_limp(first: Micros, second: Micros) -> Int {
   require first >= 0, second >= 0

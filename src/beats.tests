@@ -34,3 +34,10 @@ test "a limp is rounded up, for each pair and then on average" {
   expect limp(at_times([0, 1_000_000, 2_000_001, 3_000_002])) == Limp { mean: 1, worst: 1 }
   expect limp(at_times([0, 0, 7, 14, 21])) == Limp { mean: 3334, worst: 10_000 }
 }
+
+test "the first uneven pair is found, and not the worst" {
+  expect first_uneven(at_times([0, 100, 200, 310, 600])) == 1
+  expect first_uneven(at_times([0, 1_010_001, 2_000_000])) == 0
+  expect first_uneven(at_times([0, 1_010_000, 2_000_000])) is none
+  expect first_uneven(at_times([0, 100])) is none and first_uneven([]) is none
+}

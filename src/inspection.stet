@@ -78,6 +78,17 @@ pub fn inspect(run: Run) -> Inspection {
   Inspection { measures, faults }
 }
 
+// Whether both faces have this many degrees of lock and of spare swing, as an inspection measures
+// them.
+pub fn has_at_least(run: Run, lock: F64, swing: F64) -> Bool {
+  measure(run, run.ticks.last_items(2 * run.design.wheel.teeth)) is some(measures)
+    and measures.least_lock.are_at_least(lock)
+    and measures.spare_swing is some(spare)
+    and spare.are_at_least(swing)
+}
+
+fn BothFaces.are_at_least(self, least: F64) -> Bool { @entry >= least and @exit >= least }
+
 spec fn names(fault: Fault, side: Side, tooth: Int) -> Bool {
   fault is :little_lock(face, teeth) and face == side and teeth.has(tooth)
 }

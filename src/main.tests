@@ -492,6 +492,7 @@ test "a clock that skips fails, and its inspection comes after the log" with sce
 }
 
 test "a repair keeps the tilt that the clock ran with, and doesn't name it" with scenarios {
+  set_time_limit(120s)
   with_design(
     `{"catch": {"entry": {"depth_degrees": 2.5}, "exit": {"depth_degrees": -1.3}}}`,
     () => {

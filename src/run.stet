@@ -3,6 +3,7 @@ import math { pi }
 import ./beats { Beat, Limp }
 import ./contact { Angles }
 import ./design { Design, Side }
+import ./inspection
 import ./motion { Mechanism, Phase, Step }
 import ./tally { Ledger, Micros, Sight, Tally, Tick }
 import ./track { Frame, Span, Track }
@@ -52,16 +53,23 @@ pub fn simulate(design: Design) -> Run {
 
   var watch = Watch(design)
   run = watch.run_until_settled()
+  if not run.needs_watching() { return run }
 
-  // The least further change could stop such a clock, so it's watched to see if one does.
-  if run.verdict() == :even and barely_clears(design, run.reach) {
-    for _ in 0..max_rounds(design) {
-      reach = watch.run_round()
-      if watch.breakdown is some(ending) { return watch.finish(ending, reach) }
-    }
-  }
+  // Most clocks come through, so the watch isn't filmed unless there's something to report.
+  var scout = Watch { ..watch, is_trial: true }
+  ahead = scout.run_on(run, none)
+  if ahead.verdict() is :stops | :skips { return watch.run_on(run, none) }
 
-  run
+  // The first pair in the watch begins with the last beat before it.
+  from = run.ticks.size - 2
+  pair = beats.first_uneven(beats.between(ahead.ticks[from..])) else return run
+  watch.run_on(run, from + pair + 3)
+}
+
+// Whether it ticks evenly, but with so little to spare that the least change could upset it.
+pub fn Run.needs_watching(self) -> Bool {
+  @verdict() == :even
+    and (barely_clears(@design, @reach) or not inspection.has_at_least(self, lock: 0.2, swing: 0.5))
 }
 
 // Runs a clock only until its swing settles or a tooth skips, and leaves its track empty. One whose
@@ -94,6 +102,25 @@ fn Watch.run_until_settled(edit self) -> Run {
   }
 
   @finish(@breakdown else :unsettled, previous)
+}
+
+// Carries on from the end of `run` for 3 Q periods, or until there have been `max_ticks` in all. A
+// round that's cut short by that says nothing about the swing.
+fn Watch.run_on(edit self, run: Run, max_ticks: Int?) -> Run {
+  var ending = run.ending, previous = run.reach
+  for _ in 0..max_rounds(@mechanism.design) {
+    reach = @run_round(max_ticks)
+    if @breakdown is some(cause) { return @finish(cause, reach) }
+    if @has_ticked(max_ticks) { break }
+    ending = if has_settled(@mechanism.design, previous, reach) { :settled } else { :unsettled }
+    previous = reach
+  }
+
+  @finish(ending, previous)
+}
+
+fn Watch.has_ticked(self, times: Int?) -> Bool {
+  times is some(count) and @tally.ticks.size >= count
 }
 
 // Whether the change that's still to come is under 0.5% of the swing, and too little to decide
@@ -175,11 +202,13 @@ fn Watch.is_release_overdue(self) -> Bool {
   @mechanism.time - seconds(last) > idle_seconds(@mechanism.design)
 }
 
-// Returns the reach of the catch over the round, which ends early if the clock breaks down.
-fn Watch.run_round(edit self) -> Reach {
+// Returns the reach of the catch over the round, which ends early if the clock breaks down or
+// has ticked `max_ticks` times.
+fn Watch.run_round(edit self, max_ticks: Int? = none) -> Reach {
   end = @mechanism.time + F64(@mechanism.design.wheel.teeth) * @mechanism.design.period()
   var reach = no_reach
   while (@mechanism.time < end or @is_release_overdue()) and @breakdown is none {
+    if @has_ticked(max_ticks) { break }
     @step()
     reach = reach.including(@mechanism.pose.anchor.to_degrees())
   }

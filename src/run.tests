@@ -62,9 +62,7 @@ test "a clock that barely clears its faces and goes on is reported as it was whe
   expect run.verdict() == :even and run.length / 1_000_000 == 600
 }
 
-test "a healthy clock isn't watched any longer" {
-  expect not barely_clears(Design {}, simulate(Design {}).reach)
-}
+test "a healthy clock isn't watched any longer" { expect not simulate(Design {}).needs_watching() }
 
 // Closes in on the least drive with which the clock isn't said to stop.
 fn with_least_drive(design: Design) -> Design {
