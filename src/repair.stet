@@ -23,8 +23,8 @@ pub fn find(clock: Design, tilt: Offset?) -> Repair? {
       and inspect(again).passes()
   }
 
-  // It's the first depth that passes its trial and its rerun, and there's none only if no depth
-  // does.
+  // It's the first depth that survives its trial and passes its rerun, and there's none only if no
+  // depth does.
   claim if result is some(found) {
     any at in 0..changes.size {
       identical(found.deepen, changes[at])
@@ -48,8 +48,16 @@ pub fn find(clock: Design, tilt: Offset?) -> Repair? {
 // accept one.
 fn passes_with(clock: Design, deepen: F64) -> Bool {
   trial = run.trial(clock.deepened(deepen)) catch _ { return false }
-  if not inspect(trial).passes() { return false }
+  if not inspect(trial).passes() and not may_yet_pass(trial) { return false }
   rerun(clock, deepen) is some(again) and inspect(again).passes()
+}
+
+// A trial isn't watched, and a clock that limps in its watch is inspected on later landings. Once
+// its swing has settled, those hardly differ, so one with under half of what it needs is spared the
+// 3 Q periods.
+fn may_yet_pass(trial: Run) -> Bool {
+  trial.needs_watching()
+    and (trial.ending == :unsettled or inspection.has_at_least(trial, lock: 0.1, swing: 0.1))
 }
 
 // Returns none if the clock can't be run at that depth.

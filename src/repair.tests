@@ -28,6 +28,19 @@ test "a depth that's out of range is passed over" {
   expect find(clock, 13.7) == Repair { deepen: -0.1, tilt: 13.7 }
 }
 
+// It has 0.19 degrees of lock when it settles, and 0.20 when it first limps.
+test "a depth that passes only once the clock has been watched is still the repair" {
+  face = Face { depth_degrees: 1.054 }
+  clock = Design {
+    anchor: Anchor { tilt_degrees: -0.0423, entry: face, exit: face },
+    pendulum: Pendulum { quality: 30.0 },
+    drive_newtons: 0.5,
+  }
+
+  expect not inspect(run.trial(clock)).passes() and inspect(run.simulate(clock)).passes()
+  expect find(clock, none)?.deepen == 0.0
+}
+
 // The ticket's own words, with a whole run at every depth.
 fn find_plainly(clock: Design) -> F64? {
   for tenths in 0..=10 {
