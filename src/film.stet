@@ -1,4 +1,5 @@
 // Picks the stretch of a run to show, and gathers what happens in it.
+import ./beats
 import ./run { Run, micros, seconds }
 import ./tally { Ledger, Micros, Release, are_in_order }
 import ./track { Frame, Span, pose_at }
@@ -43,11 +44,14 @@ fn highlight(run: Run) -> Micros {
   }
 }
 
-// Where the two beats that differ most meet.
+// Where the two beats that differ most meet. An uneven pair comes before any even one.
 fn worst_beat(run: Run) -> Micros? {
   last = run.last_beats()
-  changes =
-    List.filled_by(max(last.size - 1, 0), at => (last[at + 1].length - last[at].length).abs())
+  changes = List.filled_by(max(last.size - 1, 0), at => {
+    is_uneven = beats.first_uneven(last[at..at + 2]) is not none
+    (is_uneven, (last[at + 1].length - last[at].length).abs())
+  })
+
   last[1 + try changes.find_max_by(change => change)].start
 }
 

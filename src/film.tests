@@ -19,6 +19,17 @@ test "the film shows the first skip, or the last release before a stop" {
   expect hand.moves.size >= 2 and hand.start + hand.moves.size == stopping.ledger.releases.size
 }
 
+// The first two beats differ by more, but only the last two by over 1% of their sum.
+test "the film shows an uneven pair of beats, even if a longer pair differs by more" {
+  var limping = run_of(`{}`)
+  lengths = [1_010_000, 990_000] + List.filled(20, 990_000) + [970_300]
+  limping.ticks.truncate(lengths.size + 1)
+  limping.ticks[0].time = 0
+  for at, length in lengths { limping.ticks[at + 1].time = limping.ticks[at].time + length }
+  limping.length = lengths.sum()
+  expect limping.verdict() == :limps and choose_window(limping, none, none).to == limping.length
+}
+
 test "a window is kept within the run" {
   short = run_of(`{"drive_newtons": 0}`)
   expect choose_window(short, none, none).from == 0
