@@ -26,6 +26,7 @@
 11. The clicks that the student is told to turn, in the direction given, put the catch at the tilt on
     that line.
 12. Apart from that line, `--click` changes nothing in the report or the picture.
+13. A clock whose wheel stands still for good is said to stop, and never leaves the student waiting.
 
 ## Other rules
 - The hand counts a release at each face, so a wheel of 30 teeth has a dial of 60 marks.
@@ -43,7 +44,8 @@
 - One skip anywhere in the run makes the verdict "skips", unless the clock also stops.
 - A clock has stopped when, since its last release, the wheel has spent three periods of the pendulum
   getting nowhere. Time doesn't count while it's moving forward on a face or dropping free, unless its
-  speed or its drive would take it under 0.0001 mm in three periods.
+  speed or its drive would take it under 0.0001 mm in three periods. It has also stopped when it has
+  spent three periods seeming to move, but sunk into the catch and really making no more headway than that.
 - A wheel has run away when every tooth skips for a whole turn, and the run ends there.
 - A swing has settled when it has under 0.5% left to change. If it hasn't after about 3 Q periods, the
   report says so, and the verdict is for the beats so far.

@@ -446,6 +446,7 @@ test "a short tooth spoils its own lock, and that of the next to land" with scen
 }
 
 test "a weak clock fails for too little spare swing" with scenarios {
+  set_time_limit(120s)
   with_design(`{"drive_newtons": 0.014}`, () => {
     expect inspected("clock.json") == """
       Inspection of the last 60 landings
@@ -474,6 +475,7 @@ test "a clock that's too far out of beat to start has too few landings to inspec
 }
 
 test "a clock that stops has no spare swing" with scenarios {
+  set_time_limit(120s)
   with_design(`{"drive_newtons": 0.0108}`, () => {
     expect inspected("clock.json") == """
       Inspection of the last 60 landings

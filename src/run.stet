@@ -157,6 +157,7 @@ type Watch {
   deepest_sink: F64 = 0.0,
   since_release: Reach = no_reach,
   stalled_seconds: F64 = 0.0,  // Since the last release.
+  wedged_seconds: F64 = 0.0,   // The same, for a wheel that only seemed to be under way.
   breakdown: Ending? = none,
   is_trial: Bool = false,
 }
@@ -196,6 +197,13 @@ fn is_wheel_under_way(mechanism: Mechanism, phase: Phase) -> Bool {
   headway_mm > least_headway_mm
 }
 
+// A wheel that has sunk into the catch is moved back out at each step. That can hold it still for
+// good, though nothing presses on it, so it's judged by how far it really got.
+fn is_wedged(design: Design, sink: F64, turned: F64, duration: F64) -> Bool {
+  sink > 0.0
+    and turned * design.wheel.radius_mm * idle_seconds(design) <= least_headway_mm * duration
+}
+
 // While this is so, it's too soon to say whether the clock has stopped.
 fn Watch.is_release_overdue(self) -> Bool {
   last = @tally.ledger.releases.last()?.time else 0
@@ -217,9 +225,14 @@ fn Watch.run_round(edit self, max_ticks: Int? = none) -> Reach {
 }
 
 fn Watch.step(edit self) {
-  start = @mechanism.time
+  (start, wheel, sink) = (@mechanism.time, @mechanism.pose.wheel, contact.sink(@mechanism.contacts))
   step = @mechanism.advance()
-  if not is_wheel_under_way(@mechanism, step.phase) { @stalled_seconds += @mechanism.time - start }
+  duration = @mechanism.time - start
+  if not is_wheel_under_way(@mechanism, step.phase) {
+    @stalled_seconds += duration
+  } else if is_wedged(@mechanism.design, sink, @mechanism.pose.wheel - wheel, duration) {
+    @wedged_seconds += duration
+  }
 
   time = micros(@mechanism.time)
   released = @tally.ledger.releases.size
@@ -236,6 +249,7 @@ fn Watch.step(edit self) {
   if has_released {
     @since_release = no_reach
     @stalled_seconds = 0.0
+    @wedged_seconds = 0.0
   }
 
   @since_release = @since_release.including(@mechanism.pose.anchor.to_degrees())
@@ -243,7 +257,7 @@ fn Watch.step(edit self) {
   if step.pressed.any(found => found.tooth is none) { @last_rim_press = time }
   proof motion.stays_within_tolerance(@mechanism)
   @deepest_sink = max(@deepest_sink, contact.sink(@mechanism.contacts))
-  @breakdown = breakdown(@mechanism.design, @tally.ledger, @stalled_seconds)
+  @breakdown = breakdown(@mechanism.design, @tally.ledger, max(@stalled_seconds, @wedged_seconds))
   if @is_trial and @tally.ledger.releases[released..].any(release => release.is_skip) {
     @breakdown = :unsettled
   }
