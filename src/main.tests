@@ -339,6 +339,22 @@ test "a clock whose wheel is wedged against a face is said to stop" with scenari
   })
 }
 
+test "a clock with a short tooth that stops on the exit face isn't told to reset the entry face"
+    with scenarios {
+  design =
+    `{"wheel": {"worn": [{"tooth": 1, "shorter_mm": 0.2}]}, "pendulum": {"start_degrees": 1}}`
+  with_design(design, () => {
+    expect opening("clock.json") == """
+      The clock stops.
+      No tooth is released after 0.718 s: the exit face lets go at 1.300°, and the catch turns only to 1.139°.
+
+      There are too few beats to compare.
+
+      No tilt is suggested: none was found that makes the clock tick evenly.
+      """
+  })
+}
+
 test "the SVG shows the stretch and the speed that were asked for" with scenarios {
   with_design(`{}`, () => {
     expect run_command("").exit_code == 0

@@ -40,6 +40,17 @@ test "a clock that stops is told why" {
   expect report_on(`{"catch": {"span_teeth": 7}}`).contains("the swing is wide enough")
 }
 
+test "a face isn't said to rest on a tooth's tip while the other holds the wheel" {
+  json = `
+    {
+      "wheel": {"worn": [{"tooth": 1, "shorter_mm": 0.2}]},
+      "catch": {"entry": {"depth_degrees": 0.5}, "exit": {"depth_degrees": 0}},
+      "pendulum": {"start_degrees": 0, "bob_grams": 30000, "quality": 20}
+    }
+    `
+  expect report_on(json).contains("after 0.002 s: the entry face lets go at 0.500°")
+}
+
 test "a clock that stops for lack of lift is told to check its lifts" {
   expect report_on(`{"catch": {"entry": {"lift_degrees": 0}, "exit": {"lift_degrees": 0}}}`)
     .contains("is wide enough. Check the drive, the span, and the faces' widths and lifts.\n")
