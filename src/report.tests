@@ -1,4 +1,5 @@
-import ./design
+import random
+import ./design { Anchor, Design, Face, Pendulum, Wear, Wheel }
 
 fn report_of(outcome: Run) -> Text {
   write(outcome, none, none, film.shoot(outcome, film.choose_window(outcome, 1_000_000, 1_000_000)))
@@ -49,6 +50,43 @@ test "a face isn't said to rest on a tooth's tip while the other holds the wheel
     }
     `
   expect report_on(json).contains("after 0.002 s: the entry face lets go at 0.500°")
+}
+
+// It's started so gently, and driven so weakly, that it soon stops on one face or the other.
+fn dying_clock(edit rng: random.Rng) -> Design {
+  faces = List.filled_by(2, _ => Face { depth_degrees: 0.3 + 1.2 * rng.float() })
+  wear = Wear { tooth: rng.between(1, 3), shorter_mm: 0.05 + 0.4 * rng.float() }
+  Design {
+    wheel: Wheel { worn: [wear] },
+    anchor: Anchor { entry: faces[0], exit: faces[1] },
+    pendulum: Pendulum { bob_grams: 30_000.0, quality: 20.0, start_degrees: 1.8 * rng.float() },
+  }
+}
+
+test "a stop is blamed on the face that the film last shows holding the wheel, and on no other" {
+  set_time_limit(120s)
+  var rng = random.new(0), blamed = List<Side>()
+  for _ in 0..200 {
+    outcome = run.simulate(dying_clock(edit rng))
+    if outcome.verdict() != :stops or not outcome.knocks.is_empty() { continue }
+
+    holder =
+      outcome.track.spans.filter_map(span => span.side).last() else panic("it was never held")
+    why = why_it_stopped(outcome)
+    expect Side.all.all(side => side == holder or not why.contains("the {side} face"))
+    if outcome.reach.withdrawal(holder) < outcome.design.face(holder).depth_degrees {
+      expect why.contains("the {holder} face")
+      blamed.push(holder)
+    }
+  }
+
+  // Otherwise this could pass with no face ever blamed.
+  expect Side.all.all(side => blamed.count(other => other == side) > 40)
+}
+
+test "a face that a tooth starts on is holding it, even with no drive" {
+  expect report_on(`{"drive_newtons": 0, "pendulum": {"start_degrees": 1}}`)
+    .contains("No tooth is ever released: the entry face lets go at 1.300°")
 }
 
 test "a clock that stops for lack of lift is told to check its lifts" {
