@@ -46,6 +46,8 @@
   getting nowhere. Time doesn't count while it's moving forward on a face or dropping free, unless its
   speed or its drive would take it under 0.0001 mm in three periods. It has also stopped when it has
   spent three periods seeming to move, but sunk into the catch and really making no more headway than that.
+- Only the face that last held the wheel is blamed for not letting go, or for resting on a tooth's tip. If
+  both were on a tooth, it's the one that was more in the wheel's way. The wheel's rim doesn't count.
 - A wheel has run away when every tooth skips for a whole turn, and the run ends there.
 - A swing has settled when it has under 0.5% left to change. If it hasn't after about 3 Q periods, the
   report says so, and the verdict is for the beats so far.

@@ -67,6 +67,11 @@ pub fn sink(contacts: [Contact]) -> F64 {
   deepest
 }
 
+// The face that's on a tooth. If both are, it's the one that's more in the wheel's way.
+pub fn holder(contacts: [Contact]) -> Side? {
+  contacts.filter(found => found.tooth is not none).min_by(found => found.opening.wheel)?.side
+}
+
 // Whether the parts are apart. Unlike `find`, this also sees a tooth that goes right through a
 // pallet, which a pose that wasn't reached by small steps may have.
 pub fn is_clear(parts: Parts, pose: Angles) -> Bool {

@@ -53,3 +53,14 @@ test "a gap that isn't a number is within no limit" {
   contacts.insert(each(0..=2), Contact { ..touch, gap: F64.nan() })
   expect not (sink(contacts) <= F64.infinity())
 }
+
+fn touching(side: Side, tooth: Int?, leverage: F64) -> Contact {
+  opening = Angles { wheel: leverage, anchor: 1.0 }
+  Contact { side, tooth, gap: 0.0, opening, sliding: opening, can_press: true }
+}
+
+test "the wheel is held by the face that's more in its way, and not by one on its rim" {
+  expect holder([touching(:entry, 3, 0.1), touching(:exit, 9, -20.0)]) == :exit
+  expect holder([touching(:entry, none, 0.0), touching(:exit, 9, 0.1)]) == :exit
+  expect holder([touching(:entry, none, 0.0)]) is none
+}

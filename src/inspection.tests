@@ -33,6 +33,7 @@ fn run_of(ticks: [Tick]) -> Run {
     ticks,
     knocks: [],
     last_rim_press: none,
+    last_holder: none,
     track: Track(still, still),
     reach: Reach { low: -2.5, high: 3.0 },
     deepest_sink: 0.0,

@@ -70,14 +70,15 @@ fn why_it_stopped(run: Run) -> Text {
     return "{when}: the catch jams against the wheel."
   }
 
-  if run.ledger.releases.last() is some(release) and run.reach.swing() < barely_degrees {
+  if run.ledger.releases.last() is some(release)
+      and run.last_holder == release.side
+      and run.reach.swing() < barely_degrees {
     return "{when}: the swing barely clears the {release.side} face, which comes to rest on the tooth's tip."
   }
 
-  // Just after a release the catch is still clear of that face, so the other is the one at fault.
-  short =
-    Side.all.first_where(side => run.reach.withdrawal(side) < run.design.face(side).depth_degrees)
-  if short is some(side) {
+  // The other face may fall short of its depth too, but it's holding nothing.
+  if run.last_holder is some(side)
+      and run.reach.withdrawal(side) < run.design.face(side).depth_degrees {
     needed = run.design.face(side).depth_degrees.to_fixed(3)
     "{when}: the {side} face lets go at {needed}°, and the catch turns only to {run.reach.withdrawal(side).to_fixed(3)}°."
   } else {

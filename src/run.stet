@@ -18,6 +18,7 @@ pub data Run {
   ticks: List<Tick>,
   knocks: List<Micros>,
   last_rim_press: Micros?,  // When the catch last pressed on the wheel's rim, however gently.
+  last_holder: Side?,       // The face that last held the wheel.
   track: Track,
   reach: Reach,  // In the last round, or if the clock stopped, since its last release.
   deepest_sink: F64,
@@ -154,6 +155,7 @@ type Watch {
   track: Track,
   knocks: List<Micros> = [],
   last_rim_press: Micros? = none,
+  last_holder: Side?,
   deepest_sink: F64 = 0.0,
   since_release: Reach = no_reach,
   stalled_seconds: F64 = 0.0,  // Since the last release.
@@ -174,7 +176,8 @@ fn Watch.new(design: Design) -> Watch {
   }
 
   tally = Tally(design, mechanism.pose.wheel, mechanism.contacts)
-  Watch { tally, track: Track(mechanism.pose, allowance), mechanism }
+  last_holder = contact.holder(mechanism.contacts)
+  Watch { tally, track: Track(mechanism.pose, allowance), last_holder, mechanism }
 }
 
 // A wheel that's held gives the pendulum nothing, so a swing that's too short only gets shorter.
@@ -255,6 +258,7 @@ fn Watch.step(edit self) {
   @since_release = @since_release.including(@mechanism.pose.anchor.to_degrees())
   if step.is_knock { @knocks.push(time) }
   if step.pressed.any(found => found.tooth is none) { @last_rim_press = time }
+  @last_holder = contact.holder(step.pressed) else @last_holder
   proof motion.stays_within_tolerance(@mechanism)
   @deepest_sink = max(@deepest_sink, contact.sink(@mechanism.contacts))
   @breakdown = breakdown(@mechanism.design, @tally.ledger, max(@stalled_seconds, @wedged_seconds))
@@ -295,6 +299,7 @@ fn Watch.finish(self, ending: Ending, reach: Reach) -> Run {
     ticks: @tally.ticks,
     knocks: @knocks,
     last_rim_press: @last_rim_press,
+    last_holder: @last_holder,
     track: @track,
     reach: if ending == :stopped { @since_release } else { reach },
     deepest_sink: @deepest_sink,
