@@ -375,6 +375,26 @@ test "a refused command saves nothing, and never replaces the design" with scena
   })
 }
 
+test "an output name that ends in .json is refused, whether or not the file exists" with scenarios {
+  with_design(`{"drive_newtons": 0.1}`, () => {
+    result = run_command(
+      each("-o clock.json", "clock.json --out New.JSON", "--out=./.jSoN", "lost.json -o clock.json")
+    )
+    expect result.exit_code == 2 and result.stdout == "" and result.stderr.contains("--out")
+    expect ["New.JSON", ".jSoN", "clock.svg"].all(name => read_file(name) is none)
+    expect run_command("clock.json").stdout
+      .contains("has settled at 3.45° each way after 300.064 s")
+  })
+}
+
+test "any other output name will do" with scenarios {
+  with_design(`{"drive_newtons": 0}`, () => {
+    name = each("json", "a.json.svg", "a.jsonl", "a.geojson", "notes.txt")
+    expect run_command("clock.json -o {name}").exit_code == 0
+    expect read_file(name)?.starts_with("<svg") == true
+  })
+}
+
 test "an SVG that can't be saved is an error" with scenarios {
   with_design(`{}`, () => {
     result = run_command("-o nowhere/clock.svg")
