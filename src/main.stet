@@ -10,6 +10,13 @@ import ./report
 import ./run { micros }
 import ./tilt
 
+// Nothing is ever saved under a name that ends in .json, in any letter case.
+claim before io.save_or_print(out, _) {
+  if out is some(path) { not path.display().lower_ascii().ends_with(".json") }
+}
+
+claim never uses files except [io.read_text, io.is_same_file, io.save_or_print]
+
 // Simulates a clock's escapement. Prints a beat report, and saves a slow-motion SVG.
 data Options {
   design: cli.File?,  // a JSON file that describes the clock (default: a healthy one)
