@@ -27,6 +27,7 @@
     that line.
 12. Apart from that line, `--click` changes nothing in the report or the picture.
 13. A clock whose wheel stands still for good is said to stop, and never leaves the student waiting.
+14. The picture is never saved under a name that ends in `.json`, in any letter case.
 
 ## Other rules
 - The hand counts a release at each face, so a wheel of 30 teeth has a dial of 60 marks.
@@ -86,8 +87,9 @@
   between the teeth there, the wheel is turned back, and if that doesn't help, the design is refused.
 - The count begins with the tooth that starts out on a face. One that passes the other face before it
   is taken to have been released already and pushed back, so it's neither counted nor logged.
-- The SVG replaces any file of its name, except the design. It ends early if the run does, and a
-  `--from` past the run's end is refused.
+- The SVG replaces any file of its name, except the design. Rule 14 goes by the name that's given, and
+  not by where a link of that name leads. The SVG ends early if the run does, and a `--from` past the
+  run's end is refused.
 - A design is refused if its entry face has so much lift for its width that the flat end would cut
   through the pallet's back. With the default wheel, 10 degrees of lift needs a width of 0.31 mm.
 - A design with an unknown field is refused.

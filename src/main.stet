@@ -119,6 +119,10 @@ pub proof fn clicks_change_nothing_else(clock: Design, options: Options) {
 fn main() -> u8 {
   options = cli.read<Options>("escapement") catch e { return cli.report(e) }
   out: Path = if options.out is some(file) { file.path() } else { "clock.svg" }
+  if out.display().lower_ascii().ends_with(".json") {
+    return io.report(2, "escapement: .json is for designs, so choose another name with --out")
+  }
+
   findings = examine(read_design(options, out), options) catch e {
     return io.report(2, "escapement: {e}")
   }

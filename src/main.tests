@@ -367,8 +367,12 @@ test "the SVG shows the stretch and the speed that were asked for" with scenario
 
 test "a refused command saves nothing, and never replaces the design" with scenarios {
   with_design(`{"drive_newtons": 0}`, () => {
-    expect run_command("clock.json -o ./clock.json")
+    write_file("clock.txt", `{}`)
+    expect run_command("clock.txt -o ./clock.txt")
       == refusal("the SVG would replace the design, so choose another name with --out")
+    expect run_command("clock.json -o ./clock.json")
+      == refusal(".json is for designs, so choose another name with --out")
+    expect read_file("clock.txt") == `{}`
     expect run_command("clock.json --from 7").stderr.contains("past the end of the run, at 6.02")
     expect run_command(each("--length 0", "--slow 0", "--from -1", "--tilt 16")).exit_code == 2
     expect read_file("clock.json") == `{"drive_newtons": 0}` and read_file("clock.svg") is none
