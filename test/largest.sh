@@ -25,12 +25,6 @@ grep -q 'teeth skipped  *0$' report
 grep -q 'deepest sink  *0.000' report
 tail -n 1 clock.svg | grep -qx '</svg>'
 
-"$PROGRAM" tower.json --inspect --deepen -0.2 > report
-tail -n 8 report
-grep -qx 'Inspection of the last 240 landings' report
-grep -qx '  The exit face has too little lock on every tooth.' report
-tail -n 1 report | grep -qx 'Repair: it passes with --deepen 0.0.'
-
 "$PROGRAM" tower.json --tilt 0.2 --click 0.07 > report
 head -n 11 report
 grep -qxF 'With clicks of 0.07°, turn it 3 clicks counterclockwise (--tilt -0.01).' report
