@@ -1,10 +1,11 @@
 # Notes
 
 ## Open questions about the spec
-- **Should clicks be given even when they don't help?** The nearest whole number of clicks can be 0, or
-  can leave the catch where rule 4 forbids a tilt. From `--tilt 0.6`, one click of 1.20° limps more than
-  before. From `--tilt 1.8`, where there are too few beats, seven clicks of 0.25° still limp by 1.09%. We
-  keep rule 4, so there the line says that no turn is suggested, and names no clicks and no tilt.
+- **Should a tooth that lies flat against a face be able to wedge the wheel?** A nearly upright tooth can
+  sink in where two of a face's flats meet, because no corner there is found to press. A real clock would
+  probably go on. The owner asked for "The clock stops", so that's the answer, but the picture labels the
+  wedged wheel as dropping free. If the tolerance is too fine for so deep a sink, there's no answer, by
+  rule 1. Mending the contact itself would change that verdict, and could change other clocks' numbers.
 
 ## Rules that must always hold
 1. No tooth sinks into the catch by more than the stated tolerance, in the simulation or the picture.
@@ -82,6 +83,7 @@
 - The drop is from the latest release at either face, even a skip.
 - An inspection says "on every tooth" only of all the wheel's teeth. If only some have landed, it lists them.
 - If a face has no landings, no tooth is named.
+- A clock that limps in its watch is inspected on the landings up to that limp.
 - A clock that skips and then stops fails for stopping, as its verdict says, and not for skipping too.
 - The pendulum is let go from the right, with tooth 1 resting on the deeper face. If the catch can't fit
   between the teeth there, the wheel is turned back, and if that doesn't help, the design is refused.

@@ -20,17 +20,28 @@ Build it with `stet build`, which writes tmp/main.
     tmp/main --from 1.6 --length 0.1 --slow 100    # a single drop
 
 The clock runs until its swing settles, it stops, or the wheel runs away. That usually takes under a
-second, and about half a minute for a tower clock with a Q of 10,000. A light pendulum that a strong
-drive rattles back and forth can take minutes. An even clock that barely clears a face is watched for
-3 Q periods more, in case it stops.
+second, and about half a minute for a tower clock with a Q of 10,000. An extreme clock, such as a light
+pendulum that a strong drive rattles back and forth, can take minutes, and prints nothing until it ends.
+
+An even clock is then *watched* for about 3 Q periods more if it barely clears a face, or if either face
+has under 0.20° of lock or under 0.50° of spare swing, as an inspection measures them. That takes several
+times as long, and goes for every rerun too. If it stops or runs away in that time, that's its verdict.
+Otherwise it skips if any tooth does, and every skip is logged. Failing that, it limps if two neighboring
+beats differ by more than 1% of their sum, and its run ends with the first such pair, as it does with
+`--deepen -1.15`. If none of those happens, the watch isn't reported.
+
+**A clock may still stumble, skip or stop outside the time that's judged.** One that limps isn't watched,
+even when it's rerun with a suggested tilt.
 
 The SVG shows four beats around whatever decided the verdict, unless `--from` and `--length` say
 otherwise. A film of many turns of the wheel can take hundreds of megabytes, and a browser rounds the
-angles after many turns, so there the tolerance holds only for the SVG's own numbers.
+angles after many turns, so there the tolerance holds only for the SVG's own numbers. An output name that
+ends in `.json`, in any letter case, is refused, so that a slip can't overwrite a design.
 
 A clock whose beats are uneven, or too few to compare, is run again up to eleven times to find a tilt
 for its catch, and takes that much longer. One that's tried is the *centering tilt*, which is half of
-the entry face's depth less half of the exit face's. The search can still miss an even tilt.
+the entry face's depth less half of the exit face's. The search can still miss an even tilt. Turns are
+printed in hundredths, so one from a finer tilt can read 0.00°.
 
 A tooth that starts out behind a face isn't a skip, so a face that never holds anything may have its
 first skip left out of the log.
@@ -52,7 +63,8 @@ That's the whole number of clicks nearest to the printed turn, and a half rounds
 the tilt that the clock ran with, and the line's `--tilt` is where they leave the catch, to the nearest
 hundredth. A repair still names the exact tilt.
 
-The clock is run once more at the line's tilt. It must keep going with no skips and limp less, though it
+The clock is run once more at the line's tilt, even if your own is finer than hundredths and the clicks
+leave the catch a little way from there. It must keep going with no skips and limp less, though it
 may still limp, as this one does. If it had too few beats to compare, it must tick evenly. **If it doesn't,
 or the nearest number of clicks is 0, the line says that no turn is suggested.**
 
@@ -91,7 +103,8 @@ A clock that fails is tried with `--deepen` 0.0, 0.1, -0.1 and so on to -1.0, at
 suggests or else the one that it ran with, and the repair is the first that passes. Its options replace
 the same ones in your command, so **keep your own `--tilt` if the repair names none.** The repaired
 clock may settle sooner, so a late `--from` may have to go. The search can take as long as 22 more runs,
-or longer if the pendulum rattles at one of the depths. For a tower clock that's a few minutes.
+or longer if one is watched or the pendulum rattles. For a tower clock that's a few minutes. A depth at
+which the clock settles with under 0.10° of lock or spare swing is ruled out without being watched.
 
 ## The design
 A design is a JSON file, and whatever it leaves out has the default below. examples/recoil.json has
@@ -126,19 +139,22 @@ The parts are rigid and don't bounce, and the catch is fixed to the pendulum wit
 ## How far to trust it
 The proofs are about what a run recorded. None shows that the physics is right, or that a run ends.
 All of the proved rules share these gaps:
-- **Beats are judged only in the wheel's last turn,** which is twice as many beats as it has teeth. A clock
-  that stumbles every few minutes may be said to tick evenly, or to do better with a tilt.
+- **Beats are judged only in the wheel's last turn,** which is twice as many beats as it has teeth, and in
+  any watch. A clock that stumbles at other times may be said to tick evenly, or to do better with a tilt.
 - **"Skips" and "stops" mean in the run that's reported.** A clock may still do either later, above all if
-  its swing hasn't settled. When an even clock is watched for 3 Q periods more, a skip in that time is
-  ignored unless the clock then stops or runs away.
-- **Watching the clock is only tested.** That's noticing each tick, hold, release, swing and press on the
-  rim, measuring the locks, drops and swing, and judging that the clock has stopped or settled.
+  its swing hasn't settled.
+- **Observing the clock is only tested.** That's noticing each tick, hold, release, swing and press on the
+  rim, measuring the locks, drops and swing, and judging that the clock has stopped or settled. So is
+  choosing which clocks to watch, and carrying what a watch finds into the run that's reported.
 - **So are reading your options, and putting the answers into words and pictures.** That includes the
-  printed verdict, the way to turn, the log of skips, the needle's angle and the SVG's timings.
+  printed verdict, the face that's blamed for a stop, the way to turn, the log of skips, the needle's
+  angle and the SVG's timings.
 
 **Proved**
 - *The verdict.* A clock that skips or stops is never said to tick evenly. Nor is one with two neighboring
   beats that differ by more than 1% of their sum.
+- *The first stumble.* Given a watch's beats, the pair that's found is the first to differ by more than 1%
+  of their sum, and none is found only if there's no such pair.
 - *The hand.* At every moment of the picture, the dial has just one reading, which is the number of teeth
   released by then.
 - *Skips.* A tooth is marked as a skip if its face never held it, or if its swing had already released one
@@ -171,6 +187,8 @@ All of the proved rules share these gaps:
   without, the pictures are the same. `--inspect` adds only to the end of the report. For `--click`, the
   proof covers just the writing of the beat report, which gains only the words about clicks. That the
   option changes nothing that goes into the report, or into the inspection, is only tested.
+- *No `.json` output.* The program never saves under a name that ends in `.json`, in any letter case.
+  That's the name that you give, so a link with another name is still followed.
 
 **Checked as it runs.** It's proved that no step or release avoids these checks.
 - At the end of every step, no corner that's found inside the other part is deeper than the tolerance,
@@ -195,7 +213,12 @@ All of the proved rules share these gaps:
   whatever repair is printed for them. slow/no_repair.sh, which `stet test` doesn't run, tries every depth
   on a tower clock.
 - *Stopping* is a forecast. Clocks that stop within ten periods, from the whole of every range, are run on
-  for ten more, and must release nothing.
+  for ten more, and must release nothing. The other way round, well-proportioned clocks with upright
+  teeth, and one whose wheel gets wedged, must be said to stop before they've gone fifty periods without a
+  release.
+- *The watch* is compared with a plain model's, on well-proportioned clocks, and on some with shallow
+  faces, no lift or a heavy wheel that stop, skip or limp in it.
+- *The face that's blamed for a stop* is compared with the film, on 200 dying clocks with a short tooth.
 - *Going on* is a forecast too. A swing that's shrinking toward less than either face needs must not
   count as settled. Sixteen clocks are given the least drive with which they don't stop, and those that
   are said to tick evenly must go on for 3 Q periods more. A clock that's so near the edge may
