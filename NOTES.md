@@ -1,12 +1,5 @@
 # Notes
 
-## Open questions about the spec
-- **Should a tooth that lies flat against a face be able to wedge the wheel?** A nearly upright tooth can
-  sink in where two of a face's flats meet, because no corner there is found to press. A real clock would
-  probably go on. The owner asked for "The clock stops", so that's the answer, but the picture labels the
-  wedged wheel as dropping free. If the tolerance is too fine for so deep a sink, there's no answer, by
-  rule 1. Mending the contact itself would change that verdict, and could change other clocks' numbers.
-
 ## Rules that must always hold
 1. No tooth sinks into the catch by more than the stated tolerance, in the simulation or the picture.
    It holds for the SVG's own numbers, however a browser rounds them.

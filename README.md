@@ -46,6 +46,13 @@ printed in hundredths, so one from a finer tilt can read 0.00°.
 A tooth that starts out behind a face isn't a skip, so a face that never holds anything may have its
 first skip left out of the log.
 
+A nearly upright tooth can sink into a face in the simulation, where a real clock would probably go on.
+The clock may then be said to stop, with its wedged wheel labeled as dropping free, or it may get no
+answer. A wider `tolerance_mm` can bring one. This design gets none as it stands, but does with 0.03:
+
+    {"tooth": {"lean_degrees": 2}, "catch": {"tilt_degrees": 0.5},
+     "pendulum": {"start_degrees": 2.2, "quality": 100}, "drive_newtons": 0.25}
+
 It exits with 0 whatever the verdict, with 2 if the design or an option is refused or the clock can't
 be simulated, and with 1 if the output can't be written.
 
