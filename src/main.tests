@@ -26,6 +26,24 @@ test "a catch that doesn't fit is refused" with scenarios {
   })
 }
 
+// README.md gives this design among the limits.
+test "a clock whose upright teeth sink in too far gets no answer, until the tolerance is wider"
+    with scenarios {
+  fields = `
+    "tooth": {"lean_degrees": 2},
+    "catch": {"tilt_degrees": 0.5},
+    "pendulum": {"start_degrees": 2.2, "quality": 100},
+    "drive_newtons": 0.25
+    `
+  with_design("\{{fields}}", () => {
+    expect run_command("clock.json")
+      == refusal("the simulation couldn't keep the teeth out of the catch, so it has no answer")
+    expect read_file("clock.svg") is none
+    write_file("clock.json", "\{{fields}, \"tolerance_mm\": 0.03}")
+    expect run_command("clock.json").stdout.starts_with("The clock limps.\n")
+  })
+}
+
 test "the SVG shows the stretch and the speed that were asked for" with scenarios {
   with_design(`{}`, () => {
     expect run_command("").exit_code == 0
@@ -62,7 +80,15 @@ test "an output name that ends in .json is refused, whether or not the file exis
   })
 }
 
-test "any other output name will do" with scenarios {
+test "a bad design is refused for its own fault, even if the SVG would replace it" with scenarios {
+  with_design(`{}`, () => {
+    write_file("clock.txt", `{"tooth": {"tip_mm": 2}}`)
+    expect run_command("clock.txt -o clock.txt")
+      == refusal("a tooth's tip can't be wider than its root")
+  })
+}
+
+test "an output name that doesn't end in .json will do" with scenarios {
   with_design(`{"drive_newtons": 0}`, () => {
     name = each("json", "a.json.svg", "a.jsonl", "a.geojson", "notes.txt")
     expect run_command("clock.json -o {name}").exit_code == 0

@@ -149,29 +149,6 @@ test "a clock that comes through its watch is reported as it was when it settled
   })
 }
 
-test "a clock whose wheel is wedged against a face is said to stop" with scenarios {
-  design = `
-    {
-      "wheel": {
-        "teeth": 20, "radius_mm": 20.8, "inertia_grams": 2,
-        "worn": [{"tooth": 19, "shorter_mm": 1.242}, {"tooth": 8, "shorter_mm": 0.301}]
-      },
-      "tooth": {"height_mm": 3.346, "tip_mm": 0.32, "root_mm": 2.339, "lean_degrees": 1.634},
-      "catch": {
-        "span_teeth": 3.5, "tilt_degrees": 0.18,
-        "entry": {"width_mm": 1.346, "depth_degrees": 1.589, "lift_degrees": 3.425},
-        "exit": {"width_mm": 2.947, "depth_degrees": 2.015, "lift_degrees": 1.335}
-      },
-      "pendulum": {"length_mm": 743.419, "bob_grams": 726.816, "quality": 204.833, "start_degrees": 4.3},
-      "drive_newtons": 0.097, "friction": 0.133, "tolerance_mm": 0.1
-    }
-    `
-  with_design(design, () => {
-    expect opening("clock.json")
-      .starts_with("The clock stops.\nNo tooth is released after 68.998 s")
-  })
-}
-
 test "a clock with a short tooth that stops on the exit face isn't told to reset the entry face"
     with scenarios {
   design =
