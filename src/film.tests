@@ -1,27 +1,22 @@
 import random
-import ./design
-import ./motion { Trouble }
+import ./design { Anchor, Design, Face }
 import ./overlap { deepest_overlap }
 import ./parts { Parts }
-import ./samples { likely_design }
-
-fn run_of(json: Str) -> Run { run.simulate(design.parse(json)) }
-
-const worn = `{"wheel": {"worn": [{"tooth": 7, "shorter_mm": 1}]}}`
+import ./samples { has_room, likely_design, with_faces, worn_clock }
 
 test "the film shows the first skip, or the last release before a stop" {
-  skipping = run_of(worn)
+  skipping = run.simulate(worn_clock)
   window = choose_window(skipping, none, none)
   expect window.from < skipping.ledger.skips()[0].time < window.to
 
-  stopping = run_of(`{"drive_newtons": 0.01}`)
+  stopping = run.simulate(Design { drive_newtons: 0.01 })
   hand = shoot(stopping, choose_window(stopping, none, none)).hand
   expect hand.moves.size >= 2 and hand.start + hand.moves.size == stopping.ledger.releases.size
 }
 
 // The first two beats differ by more, but only the last two by over 1% of their sum.
 test "the film shows an uneven pair of beats, even if a longer pair differs by more" {
-  var limping = run_of(`{}`)
+  var limping = run.simulate(Design {})
   lengths = [1_010_000, 990_000] + List.filled(20, 990_000) + [970_300]
   limping.ticks.truncate(lengths.size + 1)
   limping.ticks[0].time = 0
@@ -31,7 +26,7 @@ test "the film shows an uneven pair of beats, even if a longer pair differs by m
 }
 
 test "a window is kept within the run" {
-  short = run_of(`{"drive_newtons": 0}`)
+  short = run.simulate(Design { drive_newtons: 0.0 })
   expect choose_window(short, none, none).from == 0
   expect choose_window(short, 5_000_000, 9_000_000) == Window { from: 5_000_000, to: short.length }
   expect choose_window(short, none, 9_000_000) == Window { from: 0, to: short.length }
@@ -53,33 +48,27 @@ fn check_sink(outcome: Run, looks: Int) {
 
 test "between its frames, the film keeps the teeth out of the catch" {
   set_time_limit(120s)
-  outcome = run_of(
-    each(
-      worn,
-      `{"tolerance_mm": 0.001}`,
-      `{"tolerance_mm": 0.1, "catch": {"exit": {"recoil_degrees": 30}}}`,
-      `{"drive_newtons": 3}`,
-      `{"catch": {"exit": {"width_mm": 3}}}`,
-    )
+  design = each(
+    worn_clock,
+    Design { tolerance_mm: 0.001 },
+    Design { tolerance_mm: 0.1, anchor: Anchor { exit: Face { recoil_degrees: 30.0 } } },
+    Design { drive_newtons: 3.0 },
+    Design { anchor: Anchor { exit: Face { width_mm: 3.0 } } },
   )
-  check_sink(outcome, looks: 4)
+  check_sink(run.simulate(design), looks: 4)
 }
 
-test "so does the default film of a clock of any size and shape" (seed: u32) {
+test "the default film of a clock of any size and shape keeps the teeth out of the catch" (
+  seed: u32,
+) {
   set_time_limit(120s)
   var rng = random.new(seed)
-  outcome = run.simulate(likely_design(edit rng)) catch e {
-    expect e == Trouble.no_room
-    return
-  }
-
-  check_sink(outcome, looks: 2)
+  design = likely_design(edit rng)
+  if has_room(design) { check_sink(run.simulate(design), looks: 2) }
 }
 
 test "the hand and the wheel never part by a whole mark" {
-  outcome = run_of(
-    each(`{}`, worn, `{"catch": {"entry": {"depth_degrees": -1}, "exit": {"depth_degrees": -1}}}`)
-  )
+  outcome = run.simulate(each(Design {}, worn_clock, with_faces(Face { depth_degrees: -1.0 })))
   film = shoot(outcome, Window { from: 0, to: outcome.length })
   for time in 0..outcome.length by 50_000 {
     turned = pose_at(film.frames, seconds(time)).wheel - film.frames[0].pose.wheel

@@ -1,9 +1,7 @@
 import random
 import ./design { Anchor, Face, Pendulum, Tooth, Wheel }
 import ./overlap { deepest_overlap }
-import ./samples { any_design, likely_design }
-
-fn with_faces(face: Face) -> Design { Design { anchor: Anchor { entry: face, exit: face } } }
+import ./samples { any_design, has_room, likely_design, with_faces }
 
 // The phases that a clock goes through in its first seconds, without repeats.
 fn phases(design: Design, seconds: F64) -> List<Phase> {
@@ -125,11 +123,9 @@ test "whatever the faces, no tooth sinks in and no energy comes from nowhere" (
     friction: between(0.0, 1.0, friction),
   }
 
-  var mechanism = Mechanism(design) catch e {
-    expect e == Trouble.no_room
-    return
-  }
+  if not has_room(design) { return }
 
+  var mechanism = Mechanism(design)
   mechanism.check_physics(2.0)
 }
 
@@ -138,10 +134,7 @@ fn start_one(seed: u32, is_likely: Bool) -> Mechanism {
   var rng = random.new(seed)
   loop {
     design = if is_likely { likely_design(edit rng) } else { any_design(edit rng) }
-    return Mechanism(design) catch e {
-      expect e == Trouble.no_room
-      continue
-    }
+    if has_room(design) { return Mechanism(design) }
   }
 }
 
@@ -152,7 +145,7 @@ test "whatever the design, no tooth sinks in and no energy comes from nowhere" (
 }
 
 // The air soon takes enough to hide any gain, so the count of energy starts again at every period.
-test "nor do they in a clock that goes on for 150 periods" (seed: u32) {
+test "over 150 periods, no tooth sinks in and no energy comes from nowhere" (seed: u32) {
   set_time_limit(120s)
   var mechanism = start_one(seed, is_likely: true)
   for _ in 0..150 {

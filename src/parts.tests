@@ -1,7 +1,7 @@
 import random
-import ./design { Anchor, Face, Wear, Wheel }
+import ./design { Face }
 import ./outline { turn }
-import ./samples { any_design }
+import ./samples { any_design, with_faces, worn_clock, worn_wheel }
 
 fn Parts.pallet(self, side: Side) -> Outline {
   piece = @pieces.first_where(found => found.side == side and found.kind == :pallet)
@@ -9,7 +9,7 @@ fn Parts.pallet(self, side: Side) -> Outline {
 }
 
 test "the wheel has its teeth, and only a worn one is short" {
-  parts = Parts(Design { wheel: Wheel { worn: [Wear { tooth: 7, shorter_mm: 1.0 }] } })
+  parts = Parts(worn_clock)
   expect parts.teeth.size == 30
   for index, tooth in parts.teeth {
     tallest = tooth.corners.map(corner => corner.length()).max() else 0.0
@@ -26,10 +26,7 @@ test "a face dips among the teeth by its depth" {
 test "a tooth is released just where its tip meets the end of the face" {
   side = each(Side.all)
   passing = each(0, 4, 34, -26)
-  design = Design {
-    anchor: Anchor { entry: Face { depth_degrees: 0.0 }, exit: Face { depth_degrees: 0.0 } },
-  }
-
+  design = with_faces(Face { depth_degrees: 0.0 })
   parts = Parts(design)
   front =
     parts.teeth[passing.floor_mod(30)].corners[2].rotate(turn(release_angle(design, side, passing)))
@@ -37,8 +34,7 @@ test "a tooth is released just where its tip meets the end of the face" {
 }
 
 test "recoil thickens a pallet toward the teeth that come to it" {
-  steep = Face { recoil_degrees: 20.0 }
-  parts = Parts(Design { anchor: Anchor { entry: steep, exit: steep } })
+  parts = Parts(with_faces(Face { recoil_degrees: 20.0 }))
   expect parts.pallet(:entry).corners.all(corner => corner.length() > 19.299)
   expect parts.pallet(:entry).corners.any(corner => corner.length() > 22.0)
   expect parts.pallet(:exit).corners.all(corner => corner.length() < 20.701)
@@ -65,7 +61,7 @@ test "no outline of any design crosses itself" (seed: u32) {
 }
 
 test "a new tooth is unlocked one lift before it's let go, and a short one sooner" {
-  design = Design { wheel: Wheel { worn: [Wear { tooth: 7, shorter_mm: 0.35 }] } }
+  design = Design { wheel: worn_wheel(0.35) }
   side = each(Side.all)
   withdrawals = [0, 6].map(index => -side.sign * unlocking_angle(design, side, index).to_degrees())
   expect withdrawals[0].is_near(1.3 - 2.0, 1e-9)

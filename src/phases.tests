@@ -1,15 +1,11 @@
-import ./design
 import ./film { Window }
+import ./samples { worn_clock }
 
 const window = Window { from: 11_000_000, to: 13_000_000 }
 const projector = Projector { window, slowdown: 1.0 }
 
-fn worn_run() -> Run {
-  run.simulate(design.parse(`{"wheel": {"worn": [{"tooth": 7, "shorter_mm": 1}]}}`))
-}
-
 test "just one lamp is lit at any time" {
-  shown = film.shoot(worn_run(), window)
+  shown = film.shoot(run.simulate(worn_clock), window)
   lit = Phase.all.flat_map(phase => intervals(shown, span => span.phase == phase))
   for time in window.from..window.to by 997 {
     expect lit.count(((start, end)) => start <= time < (end else window.to)) == 1
@@ -19,7 +15,7 @@ test "just one lamp is lit at any time" {
 }
 
 test "the strip names the phases, times the beats and points to the skips" {
-  outcome = worn_run()
+  outcome = run.simulate(worn_clock)
   svg = strip(outcome, film.shoot(outcome, window), projector).xml()
   expect svg.contains(">locked<") and svg.contains(">pushing<") and svg.contains(`class="dropping"`)
   expect svg.contains(">0.657 s<") and svg.contains(">0.309 s<")

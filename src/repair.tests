@@ -1,6 +1,7 @@
 import random
-import ./design { Anchor, DepthOutOfRange, Face, Pendulum, Wear, Wheel }
+import ./design { Anchor, DepthOutOfRange, Face, Pendulum }
 import ./motion
+import ./samples { worn_wheel }
 
 test "the depths go out by tenths, deeper first, and each is read back as it's printed" {
   expect changes.size == 21
@@ -41,7 +42,7 @@ test "a depth that passes only once the clock has been watched is still the repa
   expect find(clock, none)?.deepen == 0.0
 }
 
-// The ticket's own words, with a whole run at every depth.
+// A plain model of the search that README.md describes, with a whole run at every depth.
 fn find_plainly(clock: Design) -> F64? {
   for tenths in 0..=10 {
     for deepen in [F64(tenths) / 10.0, F64(-tenths) / 10.0] {
@@ -59,7 +60,7 @@ test "the repair is the first depth at which a whole run passes" {
   var rng = random.new(each(0..8))
   face = Face { depth_degrees: 0.2 + 2.0 * rng.float() }
   clock = Design {
-    wheel: Wheel { worn: [Wear { tooth: 7, shorter_mm: 0.05 + 0.5 * rng.float() }] },
+    wheel: worn_wheel(0.05 + 0.5 * rng.float()),
     anchor: Anchor { entry: face, exit: face },
     pendulum: Pendulum { quality: 20.0 },
     drive_newtons: 0.2 + 0.4 * rng.float(),

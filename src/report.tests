@@ -1,5 +1,6 @@
 import random
 import ./design { Anchor, Design, Face, Pendulum, Wear, Wheel }
+import ./samples { with_faces, worn_clock }
 
 fn report_of(outcome: Run) -> Text {
   write(outcome, none, none, film.shoot(outcome, film.choose_window(outcome, 1_000_000, 1_000_000)))
@@ -7,7 +8,7 @@ fn report_of(outcome: Run) -> Text {
 
 fn report_on(json: Str) -> Text { report_of(run.simulate(design.parse(json))) }
 
-test "a healthy clock's report" {
+test "a healthy clock's report gives its verdict, its beats, its count and its phases" {
   expect report_on(`{}`) == """
     The clock ticks evenly.
     Its swing has settled at 3.14° each way after 240.050 s.
@@ -95,9 +96,7 @@ test "a clock that stops for lack of lift is told to check its lifts" {
 }
 
 test "the log has a line for every skip" {
-  worn = `{"wheel": {"worn": [{"tooth": 7, "shorter_mm": 1}]}}`
-  shallow = `{"catch": {"entry": {"depth_degrees": -1}, "exit": {"depth_degrees": -1}}}`
-  outcome = run.simulate(design.parse(each(worn, shallow)))
+  outcome = run.simulate(each(worn_clock, with_faces(Face { depth_degrees: -1.0 })))
   lines = report_of(outcome).lines().filter(line => line.contains(" passed the "))
   expect lines.size == outcome.ledger.skips().size > 0
   for at, skip in outcome.ledger.skips() {

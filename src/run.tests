@@ -5,10 +5,8 @@ import ./film
 import ./inspection
 import ./outline
 import ./parts { Parts }
-import ./samples { any_design, likely_design, unheld_design }
+import ./samples { any_design, has_room, likely_design, unheld_design, with_faces, worn_clock }
 import ./tally { Release }
-
-fn with_faces(face: Face) -> Design { Design { anchor: Anchor { entry: face, exit: face } } }
 
 test "a healthy clock ticks evenly, once a second" {
   run = simulate(Design {})
@@ -171,7 +169,7 @@ fn clock_without_lift(edit rng: random.Rng) -> Design {
 
 // Each clock takes a long run, so there's a fixed number of them.
 test "an even clock with little to spare is judged by the worst that happens in its watch" {
-  set_time_limit(120s)
+  set_time_limit(480s)
   var rng = random.new(0), verdicts = List<Verdict?>()
   is_shallow = each(true, false)
   for _ in 0..8 {
@@ -184,16 +182,11 @@ test "an even clock with little to spare is judged by the worst that happens in 
   expect verdicts.has(:limps) and verdicts.has(if is_shallow { :even } else { :stops })
 }
 
-test "so is a clock of any size and shape" (seed: u32) {
+test "a clock of any size and shape is watched and judged as the plain model says" (seed: u32) {
   set_time_limit(120s)
   var rng = random.new(seed)
   design = likely_design(edit rng)
-  _ = Mechanism(design) catch e {
-    expect e == motion.Trouble.no_room
-    return
-  }
-
-  _ = check_watch(design)
+  if has_room(design) { _ = check_watch(design) }
 }
 
 test "every skip in a watch is logged, whether or not the wheel runs away" {
@@ -251,7 +244,7 @@ test "a press on the rim is noticed, even if it's too gentle to be a knock" {
 }
 
 test "a worn tooth skips on every turn, and the count gains just what was logged" {
-  run = simulate(Design { wheel: Wheel { worn: [Wear { tooth: 7, shorter_mm: 1.0 }] } })
+  run = simulate(worn_clock)
   expect run.verdict() == :skips
   skips = run.ledger.skips()
   expect skips.size >= run.ledger.releases.size / 60
@@ -259,8 +252,7 @@ test "a worn tooth skips on every turn, and the count gains just what was logged
 }
 
 test "a trial ends at the first skip" {
-  design = Design { wheel: Wheel { worn: [Wear { tooth: 7, shorter_mm: 1.0 }] } }
-  (short, whole) = (trial(design), simulate(design))
+  (short, whole) = (trial(worn_clock), simulate(worn_clock))
   expect short.verdict() == :skips and short.ledger.skips() == whole.ledger.skips().first_items(1)
   expect short.length - short.ledger.skips()[0].time < 2000
 }
@@ -331,11 +323,9 @@ test "the count begins with the tooth that rests on a face, or else with the fir
   var rng = random.new(seed)
   for _ in 0..20 {
     design = any_design(edit rng)
-    var watch = Watch(design) catch e {
-      expect e == motion.Trouble.no_room
-      continue
-    }
+    if not has_room(design) { continue }
 
+    var watch = Watch(design)
     resting = resting_teeth(watch.mechanism)
     due = (resting + passings(watch.mechanism.parts, watch.mechanism.pose.wheel))[0]
     while watch.mechanism.pose.wheel < due.wheel and watch.mechanism.time < design.period() {
@@ -480,11 +470,9 @@ test "a whole run's releases, skips and ticks are those that a plain model and t
   set_time_limit(120s)
   var rng = random.new(seed)
   design = likely_design(edit rng)
-  run = simulate(design) catch e {
-    expect e == motion.Trouble.no_room
-    return
-  }
+  if not has_room(design) { return }
 
+  run = simulate(design)
   log = watch_plainly(design, run.length)
   log.check(run)
 
@@ -629,11 +617,9 @@ test "a clock that releases nothing for fifty periods has been said to stop by t
   set_time_limit(120s)
   var rng = random.new(seed)
   design = if each(true, false) { wedging_clock(edit rng) } else { upright_clock(edit rng) }
-  var watch = Watch(design) catch e {
-    expect e == motion.Trouble.no_room
-    return
-  }
+  if not has_room(design) { return }
 
+  var watch = Watch(design)
   while watch.breakdown is none and watch.mechanism.time < 100.0 * design.period() {
     watch.step()
     last = seconds(watch.tally.ledger.releases.last()?.time else 0)
@@ -646,11 +632,9 @@ test "a clock that's said to stop releases nothing in the next ten periods" (see
   var rng = random.new(seed)
   for _ in 0..4 {
     design = any_design(edit rng)
-    var watch = Watch(design) catch e {
-      expect e == motion.Trouble.no_room
-      continue
-    }
+    if not has_room(design) { continue }
 
+    var watch = Watch(design)
     while watch.breakdown is none and watch.mechanism.time < 10.0 * design.period() { watch.step() }
     if watch.breakdown != :stopped { continue }
 

@@ -1,8 +1,29 @@
-// Designs for generated tests. They're drawn from a seed, since generated numbers lean toward small
-// ones, and few of those would make a clock.
+// Designs that the tests share. The generated ones are drawn from a seed, since generated numbers
+// lean toward small ones, and few of those would make a clock.
 import math { pi, tau }
 import random { Rng }
 import ./design { Anchor, Design, Face, Pendulum, Tooth, Wear, Wheel }
+import ./motion { Mechanism, Trouble }
+
+// The default clock, with both faces alike.
+pub fn with_faces(face: Face) -> Design { Design { anchor: Anchor { entry: face, exit: face } } }
+
+// The default wheel, with tooth 7 worn down.
+pub fn worn_wheel(shorter_mm: F64) -> Wheel { Wheel { worn: [Wear { tooth: 7, shorter_mm }] } }
+
+// The clock in examples/worn.json, which skips at every turn of its wheel.
+pub const worn_clock = Design { wheel: worn_wheel(1.0) }
+
+// A test passes over a drawn design whose catch doesn't fit, since the program refuses it. Any
+// other trouble fails the test.
+pub fn has_room(design: Design) -> Bool {
+  _ = Mechanism(design) catch e {
+    expect e == Trouble.no_room
+    return false
+  }
+
+  true
+}
 
 // Any design that's accepted, with every number from its whole range. Few of these keep going.
 pub fn any_design(edit rng: Rng) -> Design {

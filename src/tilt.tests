@@ -1,6 +1,7 @@
 import random
-import ./design { Anchor, Face, Pendulum, Wear, Wheel }
+import ./design { Anchor, Face, Pendulum }
 import ./motion
+import ./samples { worn_clock, worn_wheel }
 
 fn advice_for(clock: Design) -> Advice? { suggest(run.simulate(clock)) }
 
@@ -27,8 +28,7 @@ test "no tilt is suggested for an even clock, or where it wouldn't leave a worki
   expect advice_for(Design {}) is none
   expect advice_for(Design { drive_newtons: 0.0 }) is none
   expect advice_for(Design { drive_newtons: 0.01 }.with_tilt(0.6)) is none
-  worn = Wheel { worn: [Wear { tooth: 7, shorter_mm: 1.0 }] }
-  expect advice_for(Design { wheel: worn }.with_tilt(each(0.0, 0.3))) is none
+  expect advice_for(worn_clock.with_tilt(each(0.0, 0.3))) is none
 }
 
 test "a tilt is suggested even if the catch has no room to start at the best one" {
@@ -143,7 +143,7 @@ test "a limping clock gets an even tilt that only the search from the center fin
 }
 
 test "a clock with too few beats gets no tilt at which it would limp, skip or have no room" {
-  worn = Wheel { worn: [Wear { tooth: 7, shorter_mm: each(0.1, 1.0) }] }
+  worn = worn_wheel(each(0.1, 1.0))
   original = run.simulate(Design { ..quick_clock(0.0), wheel: worn }.with_tilt(2.5))
   expect original.limp() is none and rerun(original.design, 0.0)?.verdict() is some(:limps | :skips)
   expect suggest(original) is none
