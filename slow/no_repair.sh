@@ -4,20 +4,7 @@
 # Run this in an empty folder, with PROGRAM set to the built program.
 set -eu
 
-cat > tower.json <<'END'
-{
-  "wheel": { "teeth": 120, "radius_mm": 200, "inertia_grams": 5 },
-  "tooth": { "height_mm": 12, "tip_mm": 0.3, "root_mm": 3 },
-  "catch": {
-    "span_teeth": 30.5,
-    "entry": { "width_mm": 3.5, "depth_degrees": 0.4, "lift_degrees": 3 },
-    "exit": { "width_mm": 3.5, "depth_degrees": 0.4, "lift_degrees": 3 }
-  },
-  "pendulum": { "length_mm": 20000, "bob_grams": 100000, "quality": 10000, "start_degrees": 1.2 },
-  "drive_newtons": 0.5,
-  "tolerance_mm": 0.001
-}
-END
+sed 's/"lift_degrees": 0.6/"lift_degrees": 3/' "$(dirname "$0")/../test/tower.json" > tower.json
 
 "$PROGRAM" tower.json --inspect > report
 tail -n 10 report
