@@ -1,8 +1,7 @@
 // SVG's animation elements, timed to a film that loops.
 import markup
 import ./film { Window }
-import ./run { seconds }
-import ./tally { Micros }
+import ./timing { Micros, seconds }
 
 pub data Projector { window: Window, slowdown: F64 }
 

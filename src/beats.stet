@@ -1,6 +1,7 @@
 // Measures how even the time from tick to tick is.
 import ./design { Side }
-import ./tally { Micros, Tick }
+import ./tally { Tick }
+import ./timing { Micros, seconds }
 
 // A beat is named for the face that holds the wheel during it.
 pub data Beat { start: Micros, side: Side, length: Micros }
@@ -125,5 +126,5 @@ fn pair_limp(first: Micros, second: Micros) -> Int {
 // The average length in seconds of the beats on one face, if it had any.
 pub fn mean_seconds(beats: [Beat], side: Side) -> F64? {
   own = beats.filter(beat => beat.side == side)
-  if own.is_empty() { none } else { F64(own.sum(beat => beat.length)) / 1e6 / F64(own.size) }
+  if own.is_empty() { none } else { seconds(own.sum(beat => beat.length)) / F64(own.size) }
 }

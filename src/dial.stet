@@ -5,8 +5,9 @@ import ./animation { Projector, number }
 import ./design { Design }
 import ./film { Film, Window }
 import ./outline { at_bearing }
-import ./run { Run, seconds }
-import ./tally { Micros, Release, are_in_order }
+import ./run { Run }
+import ./tally { Release, are_in_order }
+import ./timing { Micros, seconds }
 
 // The count that's shown from one time until another, or if there's none, until the film ends.
 data Reading { from: Micros, until: Micros?, count: Int }

@@ -1,7 +1,8 @@
 // Picks the stretch of a run to show, and gathers what happens in it.
 import ./beats
-import ./run { Run, micros, seconds }
-import ./tally { Ledger, Micros, Release, are_in_order }
+import ./run { Run }
+import ./tally { Ledger, Release, are_in_order }
+import ./timing { Micros, micros, seconds }
 import ./track { Frame, Span, pose_at }
 
 pub data Window { from: Micros, to: Micros } where 0 <= from < to

@@ -7,8 +7,9 @@ import ./inspection
 import ./picture
 import ./repair
 import ./report
-import ./run { micros }
+import ./run
 import ./tilt
+import ./timing { micros }
 
 // Nothing is ever saved under a name that ends in .json, in any letter case.
 claim before io.save_or_print(out, _) {

@@ -6,8 +6,8 @@ import ./design { Side }
 import ./film { Film }
 import ./motion { Phase }
 import ./report
-import ./run { Run, seconds }
-import ./tally { Micros }
+import ./run { Run }
+import ./timing { Micros, seconds }
 import ./track { Span }
 
 table meaning(phase: Phase) -> Str {

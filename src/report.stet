@@ -5,9 +5,10 @@ import ./design { Side }
 import ./film { Film }
 import ./inspection { BothFaces, Fault, Inspection, Measures }
 import ./repair { Repair }
-import ./run { Run, seconds }
-import ./tally { Micros, Release }
+import ./run { Run }
+import ./tally { Release }
 import ./tilt { Advice }
+import ./timing { Micros, seconds }
 
 pub fn write(run: Run, advice: Advice?, in_clicks: InClicks?, film: Film) -> Text {
   findings(run, advice) + click_words(run, in_clicks) + "\n" + details(run, film)

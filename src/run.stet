@@ -5,7 +5,8 @@ import ./contact { Angles }
 import ./design { Design, Side }
 import ./inspection
 import ./motion { Mechanism, Phase, Step }
-import ./tally { Ledger, Micros, Sight, Tally, Tick }
+import ./tally { Ledger, Sight, Tally, Tick }
+import ./timing { Micros, micros, seconds }
 import ./track { Frame, Span, Track }
 
 pub type Ending = settled | unsettled | stopped | ran_away
@@ -39,12 +40,6 @@ pub fn Reach.withdrawal(self, side: Side) -> F64 {
 }
 
 pub fn Reach.swing(self) -> F64 { (@high - @low) / 2.0 }
-
-pub fn micros(seconds: F64) -> Micros {
-  (seconds * 1e6).round().to_int() else panic("a run's times are finite")
-}
-
-pub fn seconds(time: Micros) -> F64 { F64(time) / 1e6 }
 
 pub fn simulate(design: Design) -> Run {
   require design.flaw() is none

@@ -2,9 +2,7 @@
 import ./contact { Contact }
 import ./design { Design, Side }
 import ./parts { release_angle, unlocking_angle }
-
-// Microseconds since the pendulum was let go.
-pub type Micros = Int
+import ./timing { Micros }
 
 // Teeth are numbered from 1. `swing` is the one that let the tooth go, and swings count from 0.
 pub data Release { time: Micros, side: Side, tooth: Int, swing: Int, was_held: Bool, is_skip: Bool }

@@ -2,7 +2,7 @@
 import ./contact { Angles }
 import ./design { Side }
 import ./motion { Phase }
-import ./tally { Micros }
+import ./timing { Micros }
 
 pub data Frame { seconds: F64, pose: Angles }
 
