@@ -189,6 +189,10 @@ fn Design.deepened_face(self, side: Side, degrees: F64) -> Face {
 // The angle from one tooth to the next, in radians.
 pub fn Design.pitch(self) -> F64 { tau / F64(@wheel.teeth) }
 
+// In a turn of the wheel, each tooth lands on both faces and is released by both. So this is also
+// the number of landings and of releases in a turn.
+pub fn Design.beats_per_turn(self) -> Int { 2 * @wheel.teeth }
+
 // The radius of the wheel without its teeth.
 pub fn Design.rim_mm(self) -> F64 { @wheel.radius_mm - @tooth.height_mm }
 

@@ -64,9 +64,9 @@ fn readings(film: Film) -> List<Reading> {
   })
 }
 
-// There's a mark for each release in a turn of the wheel, which is two for each tooth.
+// There's a mark for each release in a turn of the wheel.
 pub fn draw(design: Design, film: Film, projector: Projector) -> Html {
-  marks = 2 * design.wheel.teeth
+  marks = design.beats_per_turn()
   shown = readings(film)
   keys =
     shown.map(reading => (seconds(reading.from), F64(reading.count % marks) * 360.0 / F64(marks)))

@@ -66,8 +66,8 @@ pub fn inspect(run: Run) -> Inspection {
     :even | :limps => []
   }
 
-  landings = run.ticks.last_items(2 * run.design.wheel.teeth)
-  measures = measure(run, landings) else return Inspection { measures: none, faults }
+  landings = run.last_landings()
+  measures = measure(run) else return Inspection { measures: none, faults }
   faults += lock_fault(landings, :entry) + lock_fault(landings, :exit)
   if measures.spare_swing is some(spare) {
     if is_too_little(spare.entry) { faults.push(:little_swing(:entry)) }
@@ -81,7 +81,7 @@ pub fn inspect(run: Run) -> Inspection {
 // Whether both faces have this many degrees of lock and of spare swing, as an inspection measures
 // them.
 pub fn has_at_least(run: Run, lock: F64, swing: F64) -> Bool {
-  measure(run, run.ticks.last_items(2 * run.design.wheel.teeth)) is some(measures)
+  measure(run) is some(measures)
     and measures.least_lock.are_at_least(lock)
     and measures.spare_swing is some(spare)
     and spare.are_at_least(swing)
@@ -102,7 +102,8 @@ spec fn lands_short(ticks: [Tick], side: Side, tooth: Int) -> Bool {
 // It's put this way round so that what isn't a number can't pass.
 fn is_too_little(degrees: F64) -> Bool { not (degrees >= least_degrees) }
 
-fn measure(run: Run, landings: [Tick]) -> Measures? {
+fn measure(run: Run) -> Measures? {
+  landings = run.last_landings()
   Measures {
     landings: landings.size,
     least_lock: try least(landings, tick => tick.lock_degrees),
@@ -122,8 +123,8 @@ fn least(landings: [Tick], amount: fn(Tick) -> F64) -> BothFaces? {
 fn spare_swing(run: Run) -> BothFaces? {
   if run.ending is :stopped | :ran_away { return none }
   BothFaces {
-    entry: run.reach.withdrawal(:entry) - run.design.anchor.entry.depth_degrees,
-    exit: run.reach.withdrawal(:exit) - run.design.anchor.exit.depth_degrees,
+    entry: run.reach.spare_swing(run.design, :entry),
+    exit: run.reach.spare_swing(run.design, :exit),
   }
 }
 

@@ -1,6 +1,7 @@
 import ./contact { Angles }
 import ./design { Anchor, Design, Face, Wheel }
-import ./run { Ending, Reach }
+import ./reach { Reach }
+import ./run { Ending }
 import ./tally { Tally }
 import ./track { Track }
 

@@ -78,8 +78,7 @@ fn why_it_stopped(run: Run) -> Text {
   }
 
   // The other face may fall short of its depth too, but it's holding nothing.
-  if run.last_holder is some(side)
-      and run.reach.withdrawal(side) < run.design.face(side).depth_degrees {
+  if run.last_holder is some(side) and run.reach.spare_swing(run.design, side) < 0.0 {
     needed = run.design.face(side).depth_degrees.to_fixed(3)
     "{when}: the {side} face lets go at {needed}°, and the catch turns only to {run.reach.withdrawal(side).to_fixed(3)}°."
   } else {
@@ -138,7 +137,7 @@ fn way(is_clockwise: Bool) -> Str {
 
 fn count(run: Run) -> Text {
   released = run.ledger.releases.size
-  marks = 2 * run.design.wheel.teeth
+  marks = run.design.beats_per_turn()
   sink = "{run.deepest_sink.to_fixed(5)} mm (the tolerance is {run.design.tolerance_mm} mm)"
   "The whole run\n"
     + row("teeth released", "{released}, so the hand is at mark {released % marks} of {marks}")

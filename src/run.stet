@@ -5,6 +5,7 @@ import ./contact { Angles }
 import ./design { Design, Side }
 import ./inspection
 import ./motion { Mechanism, Phase, Step }
+import ./reach { Reach, no_reach }
 import ./tally { Ledger, Sight, Tally, Tick }
 import ./timing { Micros, micros, seconds }
 import ./track { Frame, Span, Track }
@@ -24,22 +25,6 @@ pub data Run {
   reach: Reach,  // In the last round, or if the clock stopped, since its last release.
   deepest_sink: F64,
 }
-
-// The furthest that the catch turned each way, in degrees clockwise.
-pub data Reach { low: F64, high: F64 }
-
-const no_reach = Reach { low: F64.infinity(), high: -F64.infinity() }
-
-fn Reach.including(self, degrees: F64) -> Reach {
-  Reach { low: min(@low, degrees), high: max(@high, degrees) }
-}
-
-// How far the catch turned in the direction that draws this face out of the wheel.
-pub fn Reach.withdrawal(self, side: Side) -> F64 {
-  if side == :entry { @high } else { -@low }
-}
-
-pub fn Reach.swing(self) -> F64 { (@high - @low) / 2.0 }
 
 pub fn simulate(design: Design) -> Run {
   require design.flaw() is none
@@ -124,9 +109,8 @@ fn Watch.has_ticked(self, times: Int?) -> Bool {
 fn has_settled(design: Design, previous: Reach, latest: Reach) -> Bool {
   share_per_round = 1.0 - (-pi * F64(design.wheel.teeth) / design.pendulum.quality).exp()
   to_come = (latest.swing() - previous.swing()).abs() / share_per_round
-  to_come <= 0.005 * latest.swing() and Side.all.all(side => {
-    to_come <= (latest.withdrawal(side) - design.face(side).depth_degrees).abs() / 2.0
-  })
+  to_come <= 0.005 * latest.swing()
+    and Side.all.all(side => to_come <= latest.spare_swing(design, side).abs() / 2.0)
 }
 
 // A face has to stay clear while the whole tip of a tooth gets by, or it comes down on that tip.
@@ -135,8 +119,8 @@ fn has_settled(design: Design, previous: Reach, latest: Reach) -> Bool {
 fn barely_clears(design: Design, reach: Reach) -> Bool {
   tip_seconds = (2.0 * design.tooth.tip_mm / wheel_acceleration(design)).sqrt()
   kept = (pi * min(tip_seconds / design.period(), 1.0)).cos()
-  margin = reach.swing() * (1.0 - 0.99 * kept)
-  Side.all.any(side => reach.withdrawal(side) - margin <= design.face(side).depth_degrees)
+  smaller = reach.narrowed(reach.swing() * (1.0 - 0.99 * kept))
+  Side.all.any(side => smaller.spare_swing(design, side) <= 0.0)
 }
 
 // Of a free wheel's tips, in millimeters per second squared.
@@ -280,9 +264,9 @@ fn Watch.film(edit self, start: F64, step: Step, has_released: Bool) {
 fn breakdown(design: Design, ledger: Ledger, stalled_seconds: F64) -> Ending? {
   if stalled_seconds > idle_seconds(design) { return :stopped }
 
-  marks = 2 * design.wheel.teeth
-  turn = ledger.releases.last_items(marks)
-  if turn.size == marks and turn.all(release => release.is_skip) { :ran_away } else { none }
+  turn = ledger.releases.last_items(design.beats_per_turn())
+  is_whole = turn.size == design.beats_per_turn()
+  if is_whole and turn.all(release => release.is_skip) { :ran_away } else { none }
 }
 
 fn Watch.finish(self, ending: Ending, reach: Reach) -> Run {
@@ -310,8 +294,11 @@ pub fn Run.last_beats(self) -> List<Beat> {
         - @ticks[@ticks.size - result.size + at - 1].time
   }
 
-  beats.between(@ticks.last_items(2 * @design.wheel.teeth + 1))
+  beats.between(@ticks.last_items(@design.beats_per_turn() + 1))
 }
+
+// The landings that the clock is inspected on, which are those of the wheel's last turn.
+pub fn Run.last_landings(self) -> [Tick] { @ticks.last_items(@design.beats_per_turn()) }
 
 pub fn Run.limp(self) -> Limp? { beats.limp(@last_beats()) }
 
