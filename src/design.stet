@@ -206,3 +206,6 @@ pub fn Design.arm_mm(self) -> F64 {
 
 // The seconds that the free pendulum takes for a small swing there and back.
 pub fn Design.period(self) -> F64 { tau * (@pendulum.length_mm / 1000.0 / gravity).sqrt() }
+
+// Of a free wheel's tips, in millimeters per second squared.
+pub fn Design.wheel_acceleration(self) -> F64 { @drive_newtons * 1e6 / @wheel.inertia_grams }

@@ -4,8 +4,9 @@ import ./beats { Beat, Limp }
 import ./contact { Angles }
 import ./design { Design, Side }
 import ./inspection
-import ./motion { Mechanism, Phase, Step }
+import ./motion { Mechanism, Step }
 import ./reach { Reach, no_reach }
+import ./stall { Stall, idle_seconds }
 import ./tally { Ledger, Sight, Tally, Tick }
 import ./timing { Micros, micros, seconds }
 import ./track { Frame, Span, Track }
@@ -32,19 +33,19 @@ pub fn simulate(design: Design) -> Run {
   claim if succeeds { identical(result.design, design) }
   claim if succeeds { result.deepest_sink <= design.tolerance_mm }
 
-  var watch = Watch(design)
-  run = watch.run_until_settled()
+  var runner = Runner(design)
+  run = runner.run_until_settled()
   if not run.needs_watching() { return run }
 
   // Most clocks come through, so the watch isn't filmed unless there's something to report.
-  var scout = Watch { ..watch, is_trial: true }
-  ahead = scout.run_on(run, none)
-  if ahead.verdict() is :stops | :skips { return watch.run_on(run, none) }
+  var scout = runner.unfilmed()
+  ahead = scout.run_on(run, :first_skip)
+  if ahead.verdict() is :stops | :skips { return runner.run_on(run, none) }
 
   // The first pair in the watch begins with the last beat before it.
   from = run.ticks.size - 2
   pair = beats.first_uneven(beats.between(ahead.ticks[from..])) else return run
-  watch.run_on(run, from + pair + 3)
+  runner.run_on(run, :ticks(from + pair + 3))
 }
 
 // Whether it ticks evenly, but with so little to spare that the least change could upset it.
@@ -58,50 +59,45 @@ pub fn Run.needs_watching(self) -> Bool {
 pub fn trial(design: Design) -> Run {
   require design.flaw() is none
 
-  var watch = Watch(design)
-  watch.is_trial = true
-  watch.run_until_settled()
+  var runner = Runner(design).unfilmed()
+  runner.run_until_settled(:first_skip)
 }
 
-// The clock is watched in rounds, each about as long as a turn of the wheel, so that every tooth
+// The clock is run in rounds, each about as long as a turn of the wheel, so that every tooth
 // has its part in each. The air alone takes a swing to its final size with a time constant of Q /
 // pi periods, so 3 Q periods are ample for one that's ever going to settle.
 fn max_rounds(design: Design) -> Int {
   3 + (3.0 * design.pendulum.quality).to_int_clamped() / design.wheel.teeth
 }
 
-fn Watch.run_until_settled(edit self) -> Run {
-  var previous = @run_round()
+fn Runner.run_until_settled(edit self, cutoff: Cutoff? = none) -> Run {
+  var previous = @run_round(cutoff)
   for _ in 0..max_rounds(@mechanism.design) {
-    if @breakdown is not none { break }
-    reach = @run_round()
-    if @breakdown is none and has_settled(@mechanism.design, previous, reach) {
+    if @is_over(cutoff) { break }
+    reach = @run_round(cutoff)
+    if not @is_over(cutoff) and has_settled(@mechanism.design, previous, reach) {
       return @finish(:settled, reach)
     }
 
     previous = reach
   }
 
-  @finish(@breakdown else :unsettled, previous)
+  @finish(@breakdown() else :unsettled, previous)
 }
 
-// Carries on from the end of `run` for 3 Q periods, or until there have been `max_ticks` in all. A
-// round that's cut short by that says nothing about the swing.
-fn Watch.run_on(edit self, run: Run, max_ticks: Int?) -> Run {
+// Carries on from the end of `run` for 3 Q periods. A round that's cut off says nothing about the
+// swing.
+fn Runner.run_on(edit self, run: Run, cutoff: Cutoff?) -> Run {
   var ending = run.ending, previous = run.reach
   for _ in 0..max_rounds(@mechanism.design) {
-    reach = @run_round(max_ticks)
-    if @breakdown is some(cause) { return @finish(cause, reach) }
-    if @has_ticked(max_ticks) { break }
+    reach = @run_round(cutoff)
+    if @breakdown() is some(cause) { return @finish(cause, reach) }
+    if @has_reached(cutoff) { break }
     ending = if has_settled(@mechanism.design, previous, reach) { :settled } else { :unsettled }
     previous = reach
   }
 
   @finish(ending, previous)
-}
-
-fn Watch.has_ticked(self, times: Int?) -> Bool {
-  times is some(count) and @tally.ticks.size >= count
 }
 
 // Whether the change that's still to come is under 0.5% of the swing, and too little to decide
@@ -117,36 +113,39 @@ fn has_settled(design: Design, previous: Reach, latest: Reach) -> Bool {
 // This is whether a swing that's 1% smaller might not give it the time, with the wheel starting
 // from rest.
 fn barely_clears(design: Design, reach: Reach) -> Bool {
-  tip_seconds = (2.0 * design.tooth.tip_mm / wheel_acceleration(design)).sqrt()
+  tip_seconds = (2.0 * design.tooth.tip_mm / design.wheel_acceleration()).sqrt()
   kept = (pi * min(tip_seconds / design.period(), 1.0)).cos()
   smaller = reach.narrowed(reach.swing() * (1.0 - 0.99 * kept))
   Side.all.any(side => smaller.spare_swing(design, side) <= 0.0)
 }
 
-// Of a free wheel's tips, in millimeters per second squared.
-fn wheel_acceleration(design: Design) -> F64 {
-  design.drive_newtons * 1e6 / design.wheel.inertia_grams
-}
-
-type Watch {
+type Runner {
   mechanism: Mechanism,
   tally: Tally,
+  has_skipped: Bool = false,
+
   track: Track,
+  is_filmed: Bool = true,
+
+  // Both start again at each release.
+  stall: Stall,
+  since_release: Reach = no_reach,
+
   knocks: List<Micros> = [],
   last_rim_press: Micros? = none,
   last_holder: Side?,
   deepest_sink: F64 = 0.0,
-  since_release: Reach = no_reach,
-  stalled_seconds: F64 = 0.0,  // Since the last release.
-  wedged_seconds: F64 = 0.0,   // The same, for a wheel that only seemed to be under way.
-  breakdown: Ending? = none,
-  is_trial: Bool = false,
 }
   claim @deepest_sink <= @mechanism.design.tolerance_mm
 
+// A point at which to leave off, though the clock would go on.
+type Cutoff =
+  | first_skip
+  | ticks(Int)  // Once there have been this many in all.
+
 // The simulation may use half of the tolerance. The track may stray by a fifth of it for each of
 // the two parts, which leaves a tenth for rounding in the picture.
-fn Watch.new(design: Design) -> Watch {
+fn Runner.new(design: Design) -> Runner {
   mechanism = Mechanism(design)
   stray = design.tolerance_mm / 5.0
   allowance = Angles {
@@ -156,49 +155,47 @@ fn Watch.new(design: Design) -> Watch {
 
   tally = Tally(design, mechanism.pose.wheel, mechanism.contacts)
   last_holder = contact.holder(mechanism.contacts)
-  Watch { tally, track: Track(mechanism.pose, allowance), last_holder, mechanism }
+  track = Track(mechanism.pose, allowance)
+  Runner { tally, track, stall: Stall(mechanism), last_holder, mechanism }
 }
 
-// A wheel that's held gives the pendulum nothing, so a swing that's too short only gets shorter.
-fn idle_seconds(design: Design) -> F64 { 3.0 * design.period() }
+// A runner that goes on from the same point, but adds nothing to its track.
+fn Runner.unfilmed(self) -> Runner { Runner { ..self, is_filmed: false } }
 
-// A wheel that would take all of the idle time to go this far is as good as still.
-const least_headway_mm = 0.0001
+// Whether the clock has stopped or its wheel has run away, and which.
+fn Runner.breakdown(self) -> Ending? {
+  design = @mechanism.design
+  if @stall.has_stopped(design) { return :stopped }
 
-// A heavy wheel may take many periods to drop onto a face, or to push one aside. A free one is
-// judged by its drive and not its speed, since it may have been knocked backward.
-fn is_wheel_under_way(mechanism: Mechanism, phase: Phase) -> Bool {
-  design = mechanism.design
-  idle = idle_seconds(design)
-  headway_mm = if phase == :dropping {
-    wheel_acceleration(design) * idle * idle / 2.0
-  } else {
-    mechanism.speed.wheel * design.wheel.radius_mm * idle
+  turn = @tally.ledger.releases.last_items(design.beats_per_turn())
+  is_whole = turn.size == design.beats_per_turn()
+  if is_whole and turn.all(release => release.is_skip) { :ran_away } else { none }
+}
+
+fn Runner.has_reached(self, cutoff: Cutoff?) -> Bool {
+  match cutoff {
+    none => false
+    some(:first_skip) => @has_skipped
+    some(:ticks(count)) => @tally.ticks.size >= count
   }
-
-  headway_mm > least_headway_mm
 }
 
-// A wheel that has sunk into the catch is moved back out at each step. That can hold it still for
-// good, though nothing presses on it, so it's judged by how far it really got.
-fn is_wedged(design: Design, sink: F64, turned: F64, duration: F64) -> Bool {
-  sink > 0.0
-    and turned * design.wheel.radius_mm * idle_seconds(design) <= least_headway_mm * duration
+fn Runner.is_over(self, cutoff: Cutoff?) -> Bool {
+  @breakdown() is not none or @has_reached(cutoff)
 }
 
 // While this is so, it's too soon to say whether the clock has stopped.
-fn Watch.is_release_overdue(self) -> Bool {
+fn Runner.is_release_overdue(self) -> Bool {
   last = @tally.ledger.releases.last()?.time else 0
   @mechanism.time - seconds(last) > idle_seconds(@mechanism.design)
 }
 
 // Returns the reach of the catch over the round, which ends early if the clock breaks down or
-// has ticked `max_ticks` times.
-fn Watch.run_round(edit self, max_ticks: Int? = none) -> Reach {
+// reaches the cutoff.
+fn Runner.run_round(edit self, cutoff: Cutoff? = none) -> Reach {
   end = @mechanism.time + F64(@mechanism.design.wheel.teeth) * @mechanism.design.period()
   var reach = no_reach
-  while (@mechanism.time < end or @is_release_overdue()) and @breakdown is none {
-    if @has_ticked(max_ticks) { break }
+  while (@mechanism.time < end or @is_release_overdue()) and not @is_over(cutoff) {
     @step()
     reach = reach.including(@mechanism.pose.anchor.to_degrees())
   }
@@ -206,47 +203,31 @@ fn Watch.run_round(edit self, max_ticks: Int? = none) -> Reach {
   reach
 }
 
-fn Watch.step(edit self) {
-  (start, wheel, sink) = (@mechanism.time, @mechanism.pose.wheel, contact.sink(@mechanism.contacts))
+fn Runner.step(edit self) {
+  start = @mechanism.time
   step = @mechanism.advance()
-  duration = @mechanism.time - start
-  if not is_wheel_under_way(@mechanism, step.phase) {
-    @stalled_seconds += duration
-  } else if is_wedged(@mechanism.design, sink, @mechanism.pose.wheel - wheel, duration) {
-    @wedged_seconds += duration
-  }
+  has_released = @count(step)
+  if @is_filmed { @film(start, step, has_released) }
+  @time_stall(step, has_released)
+  @note_contacts(step)
+}
 
-  time = micros(@mechanism.time)
-  released = @tally.ledger.releases.size
+// Returns whether the step released a tooth.
+fn Runner.count(edit self, step: Step) -> Bool {
+  earlier = @tally.ledger.releases.size
   @tally.observe(@mechanism.design, Sight {
-    time,
+    time: micros(@mechanism.time),
     wheel: @mechanism.pose.wheel,
     anchor: @mechanism.pose.anchor,
     anchor_speed: @mechanism.speed.anchor,
     pressed: step.pressed,
   })
 
-  has_released = @tally.ledger.releases.size > released
-  if not @is_trial { @film(start, step, has_released) }
-  if has_released {
-    @since_release = no_reach
-    @stalled_seconds = 0.0
-    @wedged_seconds = 0.0
-  }
-
-  @since_release = @since_release.including(@mechanism.pose.anchor.to_degrees())
-  if step.is_knock { @knocks.push(time) }
-  if step.pressed.any(found => found.tooth is none) { @last_rim_press = time }
-  @last_holder = contact.holder(step.pressed) else @last_holder
-  proof motion.stays_within_tolerance(@mechanism)
-  @deepest_sink = max(@deepest_sink, contact.sink(@mechanism.contacts))
-  @breakdown = breakdown(@mechanism.design, @tally.ledger, max(@stalled_seconds, @wedged_seconds))
-  if @is_trial and @tally.ledger.releases[released..].any(release => release.is_skip) {
-    @breakdown = :unsettled
-  }
+  if @tally.ledger.releases[earlier..].any(release => release.is_skip) { @has_skipped = true }
+  @tally.ledger.releases.size > earlier
 }
 
-fn Watch.film(edit self, start: F64, step: Step, has_released: Bool) {
+fn Runner.film(edit self, start: F64, step: Step, has_released: Bool) {
   @track.add_span(Span {
     start: micros(start),
     phase: step.phase,
@@ -261,15 +242,26 @@ fn Watch.film(edit self, start: F64, step: Step, has_released: Bool) {
   }
 }
 
-fn breakdown(design: Design, ledger: Ledger, stalled_seconds: F64) -> Ending? {
-  if stalled_seconds > idle_seconds(design) { return :stopped }
+fn Runner.time_stall(edit self, step: Step, has_released: Bool) {
+  if has_released {
+    @stall = Stall(@mechanism)
+    @since_release = no_reach
+  } else {
+    @stall.observe(@mechanism, step.phase)
+  }
 
-  turn = ledger.releases.last_items(design.beats_per_turn())
-  is_whole = turn.size == design.beats_per_turn()
-  if is_whole and turn.all(release => release.is_skip) { :ran_away } else { none }
+  @since_release = @since_release.including(@mechanism.pose.anchor.to_degrees())
 }
 
-fn Watch.finish(self, ending: Ending, reach: Reach) -> Run {
+fn Runner.note_contacts(edit self, step: Step) {
+  if step.is_knock { @knocks.push(micros(@mechanism.time)) }
+  if step.pressed.any(found => found.tooth is none) { @last_rim_press = micros(@mechanism.time) }
+  @last_holder = contact.holder(step.pressed) else @last_holder
+  proof motion.stays_within_tolerance(@mechanism)
+  @deepest_sink = max(@deepest_sink, contact.sink(@mechanism.contacts))
+}
+
+fn Runner.finish(self, ending: Ending, reach: Reach) -> Run {
   Run {
     design: @mechanism.design,
     ending,

@@ -96,18 +96,18 @@ test "a clock that's said to tick evenly goes on for 3 Q periods, with the least
   run = simulate(design)
   expect run.verdict() is :even | :limps
   if run.verdict() == :even {
-    var watch = Watch(design)
+    var runner = Runner(design)
     end = seconds(run.length) + 3.0 * design.pendulum.quality * design.period()
-    while watch.mechanism.time < end and watch.breakdown is none { watch.step() }
-    expect watch.breakdown is none
+    while runner.mechanism.time < end and runner.breakdown() is none { runner.step() }
+    expect runner.breakdown() is none
   }
 }
 
 // A plain model of the watch, from the rule in NOTES.md. It films the whole of it, and then looks
 // back. Returns the verdict, if the clock was watched.
 fn check_watch(design: Design) -> Verdict? {
-  var watch = Watch(design)
-  (before, run) = (watch.run_until_settled(), simulate(design))
+  var runner = Runner(design)
+  (before, run) = (runner.run_until_settled(), simulate(design))
   has_little = barely_clears(design, before.reach)
     or before.ticks.last_items(2 * design.wheel.teeth).any(tick => tick.lock_degrees < 0.2)
     or before.reach.high - design.anchor.entry.depth_degrees < 0.5
@@ -117,9 +117,9 @@ fn check_watch(design: Design) -> Verdict? {
     return none
   }
 
-  for _ in 0..max_rounds(design) { _ = watch.run_round() }
-  whole = watch.finish(watch.breakdown else run.ending, run.reach)
-  expect watch.breakdown is not none
+  for _ in 0..max_rounds(design) { _ = runner.run_round() }
+  whole = runner.finish(runner.breakdown() else run.ending, run.reach)
+  expect runner.breakdown() is not none
     or seconds(whole.length - before.length) >= 3.0 * design.pendulum.quality * design.period()
 
   times = whole.ticks.map(tick => tick.time)
@@ -128,8 +128,9 @@ fn check_watch(design: Design) -> Verdict? {
       and 100 * (times[at] - 2 * times[at - 1] + times[at - 2]).abs() > times[at] - times[at - 2]
   })
 
-  if watch.breakdown is not none or not whole.ledger.skips().is_empty() {
-    expect run.verdict() == if watch.breakdown == :stopped { Verdict.stops } else { Verdict.skips }
+  if runner.breakdown() is not none or not whole.ledger.skips().is_empty() {
+    expect run.verdict()
+      == if runner.breakdown() == :stopped { Verdict.stops } else { Verdict.skips }
     expect run == whole and not inspection.inspect(run).passes()
   } else if stumbles.first() is some(at) {
     expect run.verdict() == :limps and run.ticks == whole.ticks[..at + 1]
@@ -232,7 +233,7 @@ test "faces too wide to leave any drop jam the clock" {
 
 test "a press on the rim is noticed, even if it's too gentle to be a knock" {
   run = simulate(Design { tooth: Tooth { height_mm: 1.54 } })
-  watch_plainly(run.design, run.length).check(run)
+  tally_plainly(run.design, run.length).check(run)
   pressed = run.last_rim_press else panic("the rim was never pressed")
   expect run.knocks.all(knock => knock < 1_000_000) and pressed > run.length - 2_000_000
 
@@ -325,16 +326,16 @@ test "the count begins with the tooth that rests on a face, or else with the fir
     design = any_design(edit rng)
     if not has_room(design) { continue }
 
-    var watch = Watch(design)
-    resting = resting_teeth(watch.mechanism)
-    due = (resting + passings(watch.mechanism.parts, watch.mechanism.pose.wheel))[0]
-    while watch.mechanism.pose.wheel < due.wheel and watch.mechanism.time < design.period() {
-      expect watch.tally.ledger.releases.is_empty()
-      watch.step()
+    var runner = Runner(design)
+    resting = resting_teeth(runner.mechanism)
+    due = (resting + passings(runner.mechanism.parts, runner.mechanism.pose.wheel))[0]
+    while runner.mechanism.pose.wheel < due.wheel and runner.mechanism.time < design.period() {
+      expect runner.tally.ledger.releases.is_empty()
+      runner.step()
     }
 
-    if watch.mechanism.pose.wheel >= due.wheel {
-      releases = watch.tally.ledger.releases
+    if runner.mechanism.pose.wheel >= due.wheel {
+      releases = runner.tally.ledger.releases
       first =
         releases.first_where(release => (release.side, release.tooth) == (due.side, due.tooth))
       expect first is some(release) and (resting.is_empty() or release.was_held)
@@ -389,8 +390,8 @@ fn measure_lock(mechanism: Mechanism, side: Side, tooth: Int) -> F64 {
   inside.to_degrees()
 }
 
-// A plain model of the tally, from the rules in NOTES.md. It watches a mechanism of its own.
-fn watch_plainly(design: Design, length: Micros) -> Log {
+// A plain model of the tally, from the rules in NOTES.md. It runs a mechanism of its own.
+fn tally_plainly(design: Design, length: Micros) -> Log {
   var mechanism = Mechanism(design), log = Log {}, swing = 0, direction = 0.0
   var held = Set.of(resting_teeth(mechanism).map(passing => (passing.side, passing.tooth)))
   turn = first_turn(mechanism)
@@ -473,7 +474,7 @@ test "a whole run's releases, skips and ticks are those that a plain model and t
   if not has_room(design) { return }
 
   run = simulate(design)
-  log = watch_plainly(design, run.length)
+  log = tally_plainly(design, run.length)
   log.check(run)
 
   filmed = filmed_passings(run)
@@ -499,7 +500,7 @@ test "a broken tooth doesn't hold up the count, or get the next one blamed" {
   }
 
   run = simulate(design)
-  watch_plainly(design, run.length).check(run)
+  tally_plainly(design, run.length).check(run)
   at_entry = run.ledger.releases.filter(release => release.side == :entry).first_items(5)
   expect at_entry.map(release => (release.tooth, release.was_held))
     == [(1, true), (2, true), (4, true), (3, false), (5, true)]
@@ -525,7 +526,7 @@ test "a heavy wheel that lets one tooth go for each swing doesn't skip" {
   }
 
   run = simulate(design)
-  watch_plainly(design, run.length).check(run)
+  tally_plainly(design, run.length).check(run)
   expect run.ledger.releases.all(release => release.was_held)
   expect run.ledger.releases.size <= run.ledger.swing + 1
   expect run.ledger.skips().is_empty() and run.verdict() == :limps
@@ -619,11 +620,11 @@ test "a clock that releases nothing for fifty periods has been said to stop by t
   design = if each(true, false) { wedging_clock(edit rng) } else { upright_clock(edit rng) }
   if not has_room(design) { return }
 
-  var watch = Watch(design)
-  while watch.breakdown is none and watch.mechanism.time < 100.0 * design.period() {
-    watch.step()
-    last = seconds(watch.tally.ledger.releases.last()?.time else 0)
-    expect watch.mechanism.time - last < 50.0 * design.period()
+  var runner = Runner(design)
+  while runner.breakdown() is none and runner.mechanism.time < 100.0 * design.period() {
+    runner.step()
+    last = seconds(runner.tally.ledger.releases.last()?.time else 0)
+    expect runner.mechanism.time - last < 50.0 * design.period()
   }
 }
 
@@ -634,13 +635,16 @@ test "a clock that's said to stop releases nothing in the next ten periods" (see
     design = any_design(edit rng)
     if not has_room(design) { continue }
 
-    var watch = Watch(design)
-    while watch.breakdown is none and watch.mechanism.time < 10.0 * design.period() { watch.step() }
-    if watch.breakdown != :stopped { continue }
+    var runner = Runner(design)
+    while runner.breakdown() is none and runner.mechanism.time < 10.0 * design.period() {
+      runner.step()
+    }
+
+    if runner.breakdown() != :stopped { continue }
 
     (released, end) =
-      (watch.tally.ledger.releases.size, watch.mechanism.time + 10.0 * design.period())
-    while watch.mechanism.time < end { watch.step() }
-    expect watch.tally.ledger.releases.size == released
+      (runner.tally.ledger.releases.size, runner.mechanism.time + 10.0 * design.period())
+    while runner.mechanism.time < end { runner.step() }
+    expect runner.tally.ledger.releases.size == released
   }
 }

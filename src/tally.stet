@@ -148,7 +148,7 @@ fn Gate.let_pass(edit self, design: Design) {
   @is_held = false
 }
 
-// Watches a running clock.
+// Notes the releases and ticks of a running clock.
 pub type Tally {
   pub readonly ledger: Ledger = Ledger {},
   pub readonly ticks: List<Tick> = [],
