@@ -41,7 +41,7 @@ fn run_of(ticks: [Tick]) -> Run {
   }
 }
 
-fn sound_run(landings: Int) -> Run { run_of(ticks_of(List.filled(landings, (1, 0.8)))) }
+pub fn sound_run(landings: Int) -> Run { run_of(ticks_of(List.filled(landings, (1, 0.8)))) }
 
 test "only the last turn's landings are inspected, or all if there are fewer" {
   var locks = List.filled(20, (1, 0.8))
@@ -115,20 +115,4 @@ test "a clock fails if a face has none of the last landings, and only its verdic
   found = inspect(each(one_sided, sound_run(0), sound_run(1)))
   expect found == Inspection { measures: none, faults: [] } and not found.passes()
   expect inspect(Run { ..one_sided, ending: :stopped }).faults == [:stops]
-}
-
-test "an even clock is watched if either face has under 0.20 degrees of lock or 0.50 of spare swing" {
-  var enough = Run { ..sound_run(20), reach: Reach { low: -2.5, high: 1.5 } }
-  for edit tick in enough.ticks { tick.lock_degrees = 0.2 }
-  enough.ticks[3].lock_degrees = -1.0  // It isn't one of the last landings.
-  expect not enough.needs_watching()
-
-  expect Run { ..enough, reach: Reach { low: -2.499, high: 1.5 } }.needs_watching()
-  expect Run { ..enough, reach: Reach { low: -2.5, high: 1.499 } }.needs_watching()
-  var short = copy enough
-  short.ticks[each(4, 19)].lock_degrees = (0.2).nextafter(0.0)
-  expect short.needs_watching()
-
-  short.ticks[10].time += 300_000
-  expect short.verdict() == :limps and not short.needs_watching()
 }

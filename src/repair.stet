@@ -2,6 +2,7 @@
 import ./design { Design, Offset }
 import ./inspection { inspect }
 import ./run { Run }
+import ./watch
 
 // The options to rerun the clock with. Without a tilt, it keeps the one that it ran with.
 pub data Repair { deepen: F64, tilt: Offset? }
@@ -56,7 +57,7 @@ fn passes_with(clock: Design, deepen: F64) -> Bool {
 // its swing has settled, those hardly differ, so one with under half of what it needs is spared the
 // 3 Q periods.
 fn may_yet_pass(trial: Run) -> Bool {
-  trial.needs_watching()
+  watch.is_needed(trial)
     and (trial.ending == :unsettled or inspection.has_at_least(trial, lock: 0.1, swing: 0.1))
 }
 
