@@ -8,6 +8,19 @@ import ./run { Run }
 // The tilt replaces the design's own, and `limp` is what the rerun measured.
 pub data Advice { degrees: Offset, limp: Limp }
 
+// Returns none unless the clock kept going with no skips, and had beats to compare.
+fn advice_from(again: Run) -> Advice? {
+  if again.verdict() is :stops | :skips { return none }
+  Advice { degrees: again.design.anchor.tilt_degrees, limp: try again.limp() }
+}
+
+// A tilt is better if the clock limps less with it, both on average and at worst. If there were too
+// few beats to compare before, it has to tick evenly.
+fn Advice.improves_on(self, before: Limp?) -> Bool {
+  earlier = before else return @limp.is_even()
+  @limp.mean < earlier.mean and @limp.worst < earlier.worst
+}
+
 const max_reruns = 5
 
 pub fn suggest(original: Run) -> Advice? {
@@ -86,8 +99,7 @@ pub fn helps(original: Run, degrees: Offset) -> Bool {
       })
 
   again = rerun(original.design, degrees) else return false
-  before = original.limp() else return again.verdict() == :even
-  again.verdict() is :even | :limps and again.limp() is some(limp) and improves_on(limp, before)
+  advice_from(again) is some(advice) and advice.improves_on(original.limp())
 }
 
 // Tries the centering tilt, and then a search from there. Returns only a tilt at which the clock
@@ -98,18 +110,12 @@ fn from_center(original: Run) -> Advice? {
 
   centered = try rerun(original.design, degrees)
   advice = if centered.verdict() == :even {
-    Advice { degrees, limp: try centered.limp() }
+    try advice_from(centered)
   } else {
     try search(centered)
   }
 
-  if advice.limp.is_even() and improves_on(advice.limp, original.limp()) { advice } else { none }
-}
-
-// Any beats are better than too few to compare.
-fn improves_on(limp: Limp, before: Limp?) -> Bool {
-  earlier = before else return true
-  limp.mean < earlier.mean and limp.worst < earlier.worst
+  if advice.limp.is_even() and advice.improves_on(original.limp()) { advice } else { none }
 }
 
 // Follows a run's uneven beats to the best tilt that it can, at which the clock may still limp.
@@ -142,9 +148,9 @@ fn search(original: Run) -> Advice? {
     }
 
     degrees = next else break
-    if rerun(original.design, degrees) is some(again) and again.limp() is some(limp) {
-      if again.verdict() is :even | :limps and improves_on(limp, best?.limp else before) {
-        best = Advice { degrees, limp }
+    if rerun(original.design, degrees) is some(again) and again.limp() is not none {
+      if advice_from(again) is some(advice) and advice.improves_on(best?.limp else before) {
+        best = advice
       }
 
       last_running = degrees
