@@ -1,6 +1,6 @@
 import cli
 import io
-import ./clicks { Click }
+import ./clicks { ClickSize }
 import ./design { Design, Offset }
 import ./film
 import ./inspection
@@ -24,7 +24,7 @@ data Options {
   out: cli.File?,     // where to save the SVG (default: clock.svg)
   tilt: Offset?,      // tilt the catch this many degrees clockwise, in place of the design's tilt
   // give a suggested tilt in clicks of the beat screw too, each of this many degrees
-  click: Click?,
+  click: ClickSize?,
   deepen: F64?,     // add this many degrees to the depth of both faces (may be negative)
   inspect: Bool,    // end the report by checking the locks, drops and swing, and look for a repair
   from: Start?,     // start the SVG this far into the run (default: near what decided the verdict)
@@ -79,13 +79,13 @@ fn examine(clock: Design, options: Options) -> Findings {
   shown = film.shoot(outcome, window)
   slowdown = options.slow else (10.0 / clock.period()).ceil()
   advice = tilt.suggest(outcome)
-  in_clicks = if advice is some(found) and options.click is some(click) {
+  click_advice = if advice is some(found) and options.click is some(click) {
     some(clicks.suggest(outcome, found.degrees, click))
   } else {
     none
   }
 
-  var text = report.write(outcome, advice, in_clicks, shown)
+  var text = report.write(outcome, advice, click_advice, shown)
   if options.inspect {
     found = inspection.inspect(outcome)
     text += "\n" + report.inspection_words(outcome, found)

@@ -1,8 +1,9 @@
 // Puts a run into words.
 import ./beats { Limp }
-import ./clicks { InClicks }
+import ./clicks { ClickAdvice }
 import ./design { Side }
 import ./film { Film }
+import ./hundredths { rounded_down }
 import ./inspection { BothFaces, Fault, Inspection, Measures }
 import ./repair { Repair }
 import ./run { Run }
@@ -10,16 +11,21 @@ import ./tally { Release }
 import ./tilt { Advice }
 import ./timing { Micros, seconds }
 
-pub fn write(run: Run, advice: Advice?, in_clicks: InClicks?, film: Film) -> Text {
-  findings(run, advice) + click_words(run, in_clicks) + "\n" + details(run, film)
+pub fn write(run: Run, advice: Advice?, click_advice: ClickAdvice?, film: Film) -> Text {
+  findings(run, advice) + click_words(run, click_advice) + "\n" + details(run, film)
 }
 
 // Clicks put their line after the suggestion, and leave the rest of the report alone.
-pub proof fn clicks_only_add_a_line(run: Run, advice: Advice?, in_clicks: InClicks?, film: Film) {
+pub proof fn clicks_only_add_a_line(
+  run: Run,
+  advice: Advice?,
+  click_advice: ClickAdvice?,
+  film: Film,
+) {
   claim if write(run, advice, none, film) returns plain
-      and write(run, advice, in_clicks, film) returns clicked
+      and write(run, advice, click_advice, film) returns clicked
       and findings(run, advice) returns before
-      and click_words(run, in_clicks) returns line
+      and click_words(run, click_advice) returns line
       and details(run, film) returns after {
     plain.bytes == before.bytes + ['\n'] + after.bytes
       and clicked.bytes == before.bytes + line.bytes + ['\n'] + after.bytes
@@ -38,7 +44,8 @@ fn paragraphs(parts: [Text]) -> Text { parts.filter(part => not part.is_empty())
 
 pub fn time(at: Micros) -> Text { "{seconds(at).to_fixed(3)} s" }
 
-pub fn hundredths(amount: Int) -> Text { (F64(amount) / 100.0).to_fixed(2) }
+// A limp is counted in hundredths of a percent.
+fn percent(limp: Int) -> Text { "{(F64(limp) / 100.0).to_fixed(2)}%" }
 
 fn outcome(run: Run) -> Text {
   swing = "{run.reach.swing().to_fixed(2)}° each way"
@@ -96,11 +103,11 @@ fn beat_times(run: Run) -> Text {
     }
   }
 
-  text + row("limp", "{limp_words(limp)} (up to {hundredths(beats.even_limit)}% is even)")
+  text + row("limp", "{limp_words(limp)} (up to {percent(beats.even_limit)} is even)")
 }
 
 fn limp_words(limp: Limp) -> Text {
-  "{hundredths(limp.mean)}% on average, {hundredths(limp.worst)}% at worst"
+  "{percent(limp.mean)} on average, {percent(limp.worst)} at worst"
 }
 
 fn tilt_words(run: Run, advice: Advice?) -> Text {
@@ -117,9 +124,9 @@ fn tilt_words(run: Run, advice: Advice?) -> Text {
   }
 }
 
-fn click_words(run: Run, in_clicks: InClicks?) -> Text {
-  found = in_clicks else return ""
-  what = if found.clicks is some(turn) {
+fn click_words(run: Run, click_advice: ClickAdvice?) -> Text {
+  found = click_advice else return ""
+  what = if found.turn is some(turn) {
     noun = if turn.count == 1 { "click" } else { "clicks" }
     "turn it {turn.count} {noun} {way(turn.is_clockwise)} (--tilt {turn.tilt})"
   } else if run.limp() is none {
@@ -128,7 +135,7 @@ fn click_words(run: Run, in_clicks: InClicks?) -> Text {
     "no turn is suggested: the nearest click wasn't found to keep the clock going more evenly"
   }
 
-  "With clicks of {found.click}°, {what}.\n"
+  "With clicks of {found.click_size}°, {what}.\n"
 }
 
 fn way(is_clockwise: Bool) -> Str {
@@ -199,13 +206,6 @@ fn measure_rows(measures: Measures) -> Text {
 
 fn both_faces(amounts: BothFaces, unit: Str) -> Text {
   "entry {rounded_down(amounts.entry)}{unit}, exit {rounded_down(amounts.exit)}{unit}"
-}
-
-type Hundredths = Decimal(2)
-
-// Multiplying by 100 first could round a lock that's just too little up to 0.20.
-fn rounded_down(amount: F64) -> Hundredths {
-  Hundredths.from_float(amount, :floor) else panic("a run's measures are finite")
 }
 
 fn fault_words(run: Run, fault: Fault) -> Text {

@@ -105,19 +105,6 @@ test "the log has a line for every skip" {
   }
 }
 
-test "a measure is rounded down to a hundredth" {
-  (amount, printed) = each(
-    (0.809, "0.80"),
-    (0.29, "0.29"),
-    ((0.2).nextafter(0.0), "0.19"),
-    (-0.151, "-0.16"),
-    (-1e-300, "-0.01"),
-    (-0.0, "0.00"),
-    (12.0, "12.00"),
-  )
-  expect "{rounded_down(amount)}" == printed
-}
-
 test "teeth are listed unless the whole wheel has too little lock" {
   outcome = run.simulate(design.parse(`{"drive_newtons": 0}`))
   all = List.filled_by(30, index => index + 1)

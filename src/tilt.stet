@@ -3,6 +3,7 @@
 import math { pi }
 import ./beats { Limp }
 import ./design { Design, Offset }
+import ./hundredths
 import ./run { Run }
 
 // The tilt replaces the design's own, and `limp` is what the rerun measured.
@@ -173,7 +174,7 @@ fn rerun(design: Design, degrees: Offset) -> Run? {
 
 // The tilt at which the pendulum has as far to go to lift either face.
 fn centering_tilt(design: Design) -> Offset {
-  as_printed((design.anchor.entry.depth_degrees - design.anchor.exit.depth_degrees) / 2.0)
+  hundredths.nearest((design.anchor.entry.depth_degrees - design.anchor.exit.depth_degrees) / 2.0)
 }
 
 // The tilt that would center this run's swing between the faces.
@@ -195,10 +196,6 @@ fn estimate(latest: Run) -> Offset? {
 
 // Returns none if the tilt is out of range, or no change.
 fn to_try(exact: F64, instead_of: F64) -> Offset? {
-  degrees = as_printed(exact)
+  degrees = hundredths.nearest(exact)
   if degrees == instead_of { none } else { Offset.of(degrees) }
 }
-
-// Rounds a tilt as the report prints it, so the one that's tried is the one that's suggested. The
-// sum turns -0 into 0.
-fn as_printed(exact: F64) -> F64 { exact.round_to(2) + 0.0 }
