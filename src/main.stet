@@ -48,28 +48,31 @@ type Start = F64 where 0.0 <= it <= 1e6, "must be 0 to 1000000"
 type Length = F64 where 0.001 <= it <= 1e6, "must be 0.001 to 1000000"
 type Slowdown = F64 where 1.0 <= it <= 1e4, "must be 1 to 10000"
 
-data OverwritesDesign {}
-
-OverwritesDesign is Shown {
-  fn text(self) -> LogLine {
-    "the SVG would replace the design, so choose another name with --out"
-  }
+// Names for the SVG that could cost the student a design.
+table BadOutput | message: LogLine {
+  json_name     | ".json is for designs"
+  the_design    | "the SVG would replace the design"
 }
 
-fn read_design(options: Options, out: Path) -> Design {
-  var clock = Design {}
-  if options.design is some(file) {
-    clock = design.parse(io.read_text(file.path()))
-    if io.is_same_file(file.path(), out) { fail OverwritesDesign {} }
-  }
+BadOutput is Shown {
+  fn text(self) -> LogLine { "{@message}, so choose another name with --out" }
+}
 
-  if options.tilt is some(degrees) { clock.with_tilt(degrees) } else { clock }
+// Returns the design as it's written, provided that saving to `out` can't harm one.
+fn read_design(file: cli.File?, out: Path) -> Design {
+  if out.display().lower_ascii().ends_with(".json") { fail BadOutput.json_name }
+
+  source = file else return Design {}
+  clock = design.parse(io.read_text(source.path()))
+  if io.is_same_file(source.path(), out) { fail BadOutput.the_design }
+  clock
 }
 
 data Findings { report: Text, svg: Text }
 
 fn examine(clock: Design, options: Options) -> Findings {
-  adjusted = if options.deepen is some(degrees) { clock.deepened(degrees) } else { clock }
+  tilted = if options.tilt is some(degrees) { clock.with_tilt(degrees) } else { clock }
+  adjusted = if options.deepen is some(degrees) { tilted.deepened(degrees) } else { tilted }
   outcome = run.simulate(adjusted)
   window = film.choose_window(
     outcome,
@@ -90,7 +93,7 @@ fn examine(clock: Design, options: Options) -> Findings {
     found = inspection.inspect(outcome)
     text += "\n" + report.inspection_words(outcome, found)
     if not found.passes() {
-      text += report.repair_words(repair.find(clock, advice?.degrees))
+      text += report.repair_words(repair.find(tilted, advice?.degrees))
     }
   }
 
@@ -107,8 +110,8 @@ pub proof fn inspecting_changes_nothing_else(clock: Design, options: Options) {
   }
 }
 
-// Clicks only add their line to the report.
-pub proof fn clicks_change_nothing_else(clock: Design, options: Options) {
+// For what clicks do to the report, see `report.clicks_only_add_a_line`.
+pub proof fn clicks_leave_the_picture_alone(clock: Design, options: Options) {
   require clock.flaw() is none
 
   claim if examine(clock, Options { ..options, click: none }) returns plain
@@ -120,11 +123,7 @@ pub proof fn clicks_change_nothing_else(clock: Design, options: Options) {
 fn main() -> u8 {
   options = cli.read<Options>("escapement") catch e { return cli.report(e) }
   out: Path = if options.out is some(file) { file.path() } else { "clock.svg" }
-  if out.display().lower_ascii().ends_with(".json") {
-    return io.report(2, "escapement: .json is for designs, so choose another name with --out")
-  }
-
-  findings = examine(read_design(options, out), options) catch e {
+  findings = examine(read_design(options.design, out), options) catch e {
     return io.report(2, "escapement: {e}")
   }
 
