@@ -2,6 +2,7 @@
 import ./beats { Limp }
 import ./clicks { ClickAdvice }
 import ./design { Side }
+import ./diagnosis
 import ./film { Film }
 import ./hundredths { rounded_down }
 import ./inspection { BothFaces, Fault, Inspection, Measures }
@@ -64,32 +65,23 @@ fn outcome(run: Run) -> Text {
   text
 }
 
-const barely_degrees = 0.05
-
 fn why_it_stopped(run: Run) -> Text {
-  last = run.ledger.releases.last()?.time
-  when = if last is some(at) {
-    "No tooth is released after {time(at)}"
+  when = if run.ledger.releases.last() is some(release) {
+    "No tooth is released after {time(release.time)}"
   } else {
     "No tooth is ever released"
   }
 
-  if run.knocks.any(knock => knock >= (last else 0)) {
-    return "{when}: the catch jams against the wheel."
-  }
-
-  if run.ledger.releases.last() is some(release)
-      and run.last_holder == release.side
-      and run.reach.swing() < barely_degrees {
-    return "{when}: the swing barely clears the {release.side} face, which comes to rest on the tooth's tip."
-  }
-
-  // The other face may fall short of its depth too, but it's holding nothing.
-  if run.last_holder is some(side) and run.reach.spare_swing(run.design, side) < 0.0 {
-    needed = run.design.face(side).depth_degrees.to_fixed(3)
-    "{when}: the {side} face lets go at {needed}°, and the catch turns only to {run.reach.withdrawal(side).to_fixed(3)}°."
-  } else {
-    "{when}, though the swing is wide enough. Check the drive, the span, and the faces' widths and lifts."
+  match diagnosis.cause_of_stop(run) {
+    :jammed => "{when}: the catch jams against the wheel."
+    :rests_on_tip(side) =>
+      "{when}: the swing barely clears the {side} face, which comes to rest on the tooth's tip."
+    :falls_short(side) => {
+      needed = run.design.face(side).depth_degrees.to_fixed(3)
+      reached = run.reach.withdrawal(side).to_fixed(3)
+      "{when}: the {side} face lets go at {needed}°, and the catch turns only to {reached}°."
+    }
+    :unknown => "{when}, though the swing is wide enough. Check the drive, the span, and the faces' widths and lifts."
   }
 }
 
