@@ -107,10 +107,23 @@ pub fn first_uneven(beats: [Beat]) -> Int? {
   }
 
   for at in 1..beats.size {
-    if pair_limp(beats[at - 1].length, beats[at].length) > even_limit { return at - 1 }
+    if is_uneven(beats[at - 1], beats[at]) { return at - 1 }
   }
 
   none
+}
+
+// The place of the beat that differs most from the next. An uneven pair comes before any even one.
+pub fn worst_pair(beats: [Beat]) -> Int? {
+  changes = List.filled_by(max(beats.size - 1, 0), at => {
+    (is_uneven(beats[at], beats[at + 1]), (beats[at + 1].length - beats[at].length).abs())
+  })
+
+  changes.find_max_by(change => change)
+}
+
+fn is_uneven(first: Beat, second: Beat) -> Bool {
+  pair_limp(first.length, second.length) > even_limit
 }
 
 // Rounds up, so that a limp is never made to look smaller.

@@ -41,3 +41,10 @@ test "the first uneven pair is found, and not the worst" {
   expect first_uneven(at_times([0, 1_010_000, 2_000_000])) is none
   expect first_uneven(at_times([0, 100])) is none and first_uneven([]) is none
 }
+
+test "the worst pair is the one that differs most, of the uneven ones if there are any" {
+  expect worst_pair(at_times([0, 100, 200, 310, 600])) == 2
+  expect worst_pair(at_times([0, 1000, 2001, 3007])) == 1
+  expect worst_pair(at_times([0, 1_010_000, 2_000_000, 2_970_300])) == 1
+  expect worst_pair(at_times([0, 100])) is none and worst_pair([]) is none
+}

@@ -45,15 +45,10 @@ fn highlight(run: Run) -> Micros {
   }
 }
 
-// Where the two beats that differ most meet. An uneven pair comes before any even one.
+// Where the worst pair of the last beats meet.
 fn worst_beat(run: Run) -> Micros? {
   last = run.last_beats()
-  changes = List.filled_by(max(last.size - 1, 0), at => {
-    is_uneven = beats.first_uneven(last[at..at + 2]) is not none
-    (is_uneven, (last[at + 1].length - last[at].length).abs())
-  })
-
-  last[1 + try changes.find_max_by(change => change)].start
+  last[1 + try beats.worst_pair(last)].start
 }
 
 pub fn shoot(run: Run, window: Window) -> Film {
