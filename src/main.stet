@@ -59,12 +59,12 @@ BadOutput is Shown {
 }
 
 // Returns the design as it's written, provided that saving to `out` can't harm one.
-fn read_design(file: cli.File?, out: Path) -> Design {
+fn read_design(options: Options, out: Path) -> Design {
   if out.display().lower_ascii().ends_with(".json") { fail BadOutput.json_name }
 
-  source = file else return Design {}
-  clock = design.parse(io.read_text(source.path()))
-  if io.is_same_file(source.path(), out) { fail BadOutput.the_design }
+  file = options.design else return Design {}
+  clock = design.parse(io.read_text(file.path()))
+  if io.is_same_file(file.path(), out) { fail BadOutput.the_design }
   clock
 }
 
@@ -123,7 +123,7 @@ pub proof fn clicks_leave_the_picture_alone(clock: Design, options: Options) {
 fn main() -> u8 {
   options = cli.read<Options>("escapement") catch e { return cli.report(e) }
   out: Path = if options.out is some(file) { file.path() } else { "clock.svg" }
-  findings = examine(read_design(options.design, out), options) catch e {
+  findings = examine(read_design(options, out), options) catch e {
     return io.report(2, "escapement: {e}")
   }
 
