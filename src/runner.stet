@@ -5,7 +5,7 @@ import ./motion { Mechanism, Step }
 import ./reach { Reach, no_reach }
 import ./run { Ending, Run }
 import ./stall { Stall, idle_seconds }
-import ./tally { Sight, Tally }
+import ./tally { Ledger, Sight, Tally }
 import ./timing { Micros, micros, seconds }
 import ./track { Frame, Span, Track }
 
@@ -54,12 +54,14 @@ pub fn Runner.unfilmed(self) -> Runner { Runner { ..self, is_filmed: false } }
 
 // Whether the clock has stopped or its wheel has run away, and which.
 pub fn Runner.breakdown(self) -> Ending? {
-  design = @mechanism.design
-  if @stall.has_stopped(design) { return :stopped }
+  if @stall.has_stopped(@mechanism.design) { return :stopped }
+  if has_run_away(@mechanism.design, @tally.ledger) { :ran_away } else { none }
+}
 
-  turn = @tally.ledger.releases.last_items(design.beats_per_turn())
-  is_whole = turn.size == design.beats_per_turn()
-  if is_whole and turn.all(release => release.is_skip) { :ran_away } else { none }
+// Whether every tooth has skipped for a whole turn of the wheel.
+fn has_run_away(design: Design, ledger: Ledger) -> Bool {
+  turn = ledger.releases.last_items(design.beats_per_turn())
+  turn.size == design.beats_per_turn() and turn.all(release => release.is_skip)
 }
 
 pub fn Runner.has_reached(self, cutoff: Cutoff?) -> Bool {
