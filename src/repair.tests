@@ -42,7 +42,7 @@ test "a depth that passes only once the clock has been watched is still the repa
   expect find(clock, none)?.deepen == 0.0
 }
 
-// A plain model of the search that README.md describes, with a whole run at every depth.
+// A plain model of the search that NOTES.md describes, with a whole run at every depth.
 fn find_plainly(clock: Design) -> F64? {
   for tenths in 0..=10 {
     for deepen in [F64(tenths) / 10.0, F64(-tenths) / 10.0] {
